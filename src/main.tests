@@ -1,0 +1,85 @@
+// These tests run the real main on a simulated network and clock.
+import tasks
+import server/scenarios { checkpoint, close, send_sigterm, wait, write_bytes }
+
+with scenarios
+
+const greeting = "THE FOLDED TOWN\nWhat is your name, courier?\n"
+
+fn with_server(scenario: fn()) {
+  scenarios.run(main, settings: ["--listen", "127.0.0.1:8090"], scenario)
+}
+
+// Sends text on the named connection, which stays open, and returns what arrives at once.
+fn write(connection: Str, text: Str) -> Text {
+  write_bytes(connection, text, 200ms).bytes().utf8_lossy()
+}
+
+fn send(connection: Str, line: Str) -> Text { write(connection, "{line}\n") }
+
+fn receive(connection: Str) -> Text { write(connection, "") }
+
+// Connects each player under their own name, and reads what they're sent meanwhile.
+fn join(names: [Str]) {
+  for name in names { expect send(name, name).contains("Welcome, {name}.") }
+  for name in names { _ = receive(name) }
+}
+
+test "a player is asked for a name until they give one that's plain and free" {
+  with_server(() => {
+    join(["ann"])
+    expect receive("new") == greeting
+    expect send("new", "bo b") == "A name is 1 to 16 letters or digits. Try another.\n"
+    expect send("new", "ANN") == "That name is taken. Try another.\n"
+    expect send("new", "Bob\r").starts_with("Welcome, bob.")
+    expect receive("ann") == "* bob comes to town.\n"
+    expect send("ann", "who") == "ann\nbob\n"
+  })
+}
+
+test "of players who ask for one name at once, exactly one gets it" {
+  with_server(() => {
+    replies = simulate(only: [], () => tasks.map_index(3, i => send("client-{i}", "ann")))
+    expect replies.count(reply => reply.contains("Welcome, ann.")) == 1
+    expect replies.count(reply => reply.contains("That name is taken.")) == 2
+  })
+}
+
+test "quitting or hanging up frees the name" {
+  with_server(() => {
+    join(["ann", "bob", "cy"])
+    reply = write_bytes("bob", "quit\nwho\n", 1s)
+    expect reply.bytes() == "Goodbye.\n" and reply.is_closed()
+    close("cy")
+    wait(100ms)
+    expect receive("ann") == "* bob leaves town.\n* cy leaves town.\n"
+    join(["bob", "cy"])
+  })
+}
+
+test "a typing mistake is forgiven, but an endless line isn't" {
+  with_server(() => {
+    join(["ann"])
+    expect send("ann", "dance").starts_with("That isn't a command.")
+    expect send("ann", "  ") == ""
+    reply = write_bytes("ann", "x".repeat(1000), 1s)
+    expect reply.bytes() == "That line is too long. Goodbye.\n" and reply.is_closed()
+  })
+}
+
+test "a web page that posts to the port can't play" {
+  with_server(() => {
+    reply = write_bytes("browser", "POST / HTTP/1.1\r\nHost: town\r\n\r\nann\n", 1s)
+    expect reply.is_closed() and not reply.bytes().contains("Welcome")
+  })
+}
+
+test "a shutdown says goodbye, and doesn't wait for an idle player" {
+  with_server(() => {
+    join(["ann"])
+    since = checkpoint()
+    send_sigterm()
+    expect since.exit_codes() == [0]
+    expect receive("ann") == "The town is closing. Goodbye.\n"
+  })
+}

@@ -1,0 +1,82 @@
+// Handles one connection: it asks for a name, and then reads commands and sends the outbox.
+import net
+import shared_state
+import tasks
+import server/listener
+import ./commands
+import ./lobby { Shared }
+
+const max_line_size = 256
+const max_players = 256
+const player_idle_timeout = 30m
+
+pub const options: listener.Options = listener.Options {
+  max_connections: max_players,
+  files_per_connection: 0,
+  memory_per_connection: 128 << 10,
+  shutdown_timeout: 4s,
+  limits: tasks.Limits { cpu: :per_slice(10s), memory: 32 << 20 },
+}
+
+// However the connection ends, even in a panic, its Player is dropped, and that frees the name.
+unique type Player { name: Text } cleanup leave(name)
+
+fn leave(name: Str) {
+  shared_state.change(Shared, (state, tx) => state.leave(edit tx, name))
+}
+
+pub fn handle_connection(edit connection: listener.Connection) {
+  player = sign_in(edit connection)
+  name = player.name
+  connection.idle_timeout = player_idle_timeout
+  loop {
+    outbox = shared_state.change(Shared, (state, _) => state.take_outbox(name))
+    connection.send(outbox.text)
+    if outbox.is_last { return }
+
+    connection.mark_idle()
+    line = connection.read_line_or(
+      max_line_size,
+      lobby.output_for(name),
+      () => shared_state.read(Shared, state => state.has_output(name)),
+    ) else continue
+    if not line.trim().is_empty() { handle_line(name, line) }
+  }
+}
+
+fn sign_in(edit connection: listener.Connection) -> Player {
+  connection.send("THE FOLDED TOWN\nWhat is your name, courier?\n")
+  loop {
+    connection.mark_idle()
+    name = commands.parse_name(connection.read_line(max_line_size)) else {
+      connection.send("A name is 1 to {commands.max_name_size} letters or digits. Try another.\n")
+      continue
+    }
+
+    if shared_state.change(Shared, (state, tx) => state.join(edit tx, name)) {
+      return Player { name }
+    }
+
+    connection.send("That name is taken. Try another.\n")
+  }
+}
+
+fn handle_line(name: Str, line: [u8]) {
+  shared_state.change(Shared, (state, tx) => match commands.parse(line) {
+    some(command) => state.obey(edit tx, name, command)
+    none => state.tell(edit tx, name, "That isn't a command.")
+  })
+}
+
+// The listener calls this whenever a connection ends, unless handle_connection returned normally.
+pub fn send_goodbye(socket: net.Conn, reason: listener.EndReason) {
+  message = match reason {
+    :full => "The town is full. Try again later.\n"
+    :draining => "The town is closing. Goodbye.\n"
+    :idle => "You have been quiet for too long. Goodbye.\n"
+    :too_long => "That line is too long. Goodbye.\n"
+    :stopped(_) | :closed | :aborted => return
+  }
+
+  _ = Net.write(socket, message)
+}
