@@ -118,3 +118,72 @@ pub fn Sheet.stack(self, square: Square) -> List<Square> {
     .filter(other => @place(other).is_stacked_with(here))
     .sorted_by(other => -@place(other).level)
 }
+
+// The squares of the layer that `square` is in.
+pub fn Sheet.layer(self, square: Square) -> List<Square> {
+  squares.filter(other => @place(other).level == @place(square).level)
+}
+
+// `upper` lies face down on `lower`, with no paper between them.
+spec fn Sheet.rests_on(self, upper: Spot, lower: Spot) -> Bool {
+  high = @place(upper.square)
+  low = @place(lower.square)
+  high.x.at == low.x.at
+    and high.y.at == low.y.at
+    and low.level < high.level
+    and @faces_up(lower)
+    and not @faces_up(upper)
+    and every place in @places {
+      not (place.x.at == low.x.at
+        and place.y.at == low.y.at
+        and low.level < place.level < high.level)
+    }
+}
+
+// What it means for two spots to touch directly.
+pub spec fn Sheet.touches(self, a: Spot, b: Spot) -> Bool { @rests_on(a, b) or @rests_on(b, a) }
+
+// The spot that lies face to face with `spot`, or none if it faces the open air.
+pub fn Sheet.against(self, spot: Spot) -> Spot? {
+  claim if result is some(found) { @touches(spot, found) }
+  claim every other: Spot {
+    if @touches(spot, other) { result == other }
+  }
+
+  here = @place(spot.square)
+  looks_up = @faces_up(spot)
+  var nearest: Size? = none
+  for index, place in @places {
+    invariant if nearest is some(found) {
+      found < index and is_ahead(here, @places[found], looks_up)
+    }
+
+    invariant every seen in 0..index {
+      if is_ahead(here, @places[seen], looks_up) {
+        nearest is some(found) and not is_ahead(@places[seen], @places[found], looks_up)
+      }
+    }
+
+    if not is_ahead(here, place, looks_up) { continue }
+    if nearest is some(found) and is_ahead(@places[found], place, looks_up) { continue }
+    nearest = index
+  }
+
+  index = try nearest
+  upper_side = @places[index].upper_side()
+  Spot {
+    square: Square { column: index % width, row: index / width },
+    side: if looks_up { upper_side.other() } else { upper_side },
+  }
+}
+
+// Whether `other` is in the same stack as `from`, and further up it, or else further down it.
+fn is_ahead(from: Place, other: Place, looks_up: Bool) -> Bool {
+  other.is_stacked_with(from)
+    and if looks_up { other.level > from.level } else { other.level < from.level }
+}
+
+// A crossing is never one way.
+pub proof fn touching_is_mutual(sheet: Sheet, spot: Spot) {
+  claim if sheet.against(spot) is some(other) { sheet.against(other) == spot }
+}

@@ -31,6 +31,32 @@ test "the edge of the sheet can't be folded, and nor can the crease that has bec
   expect flat().then("D").folded(:after_column(3), :over) is none
 }
 
+fn front(name: Str) -> Spot { Spot { square: at(name), side: :front } }
+
+fn back(name: Str) -> Spot { Spot { square: at(name), side: :back } }
+
+test "nothing touches on a flat sheet" (spot: Spot) { expect flat().against(spot) is none }
+
+test "one fold brings a side against itself, and leaves the other in the open" {
+  expect flat().then("D").against(front("F2")) == front("C2")
+  expect flat().then("D").against(back("F2")) is none
+  expect flat().then("D", :under).against(back("F2")) == back("C2")
+  expect flat().then("D", :under).against(front("F2")) is none
+}
+
+test "folding the sheet like a letter brings the front against the back" {
+  letter = flat().then("D").then("K")
+  expect letter.against(front("P1")) == back("B1")
+  expect letter.against(front("G1")) == front("B1")  // It's under P1 too, but B1 is between them.
+  expect letter.against(front("L1")) == front("K1")  // The flap sags where there's nothing between.
+}
+
+test "a layer is the part of the sheet between creases" {
+  expect flat().layer(at("A1")) == squares
+  expect flat().then("B").then("2").layer(at("B1"))
+    == ["A1", "B1", "A2", "B2"].map(name => at(name))
+}
+
 // A plain model of paper. Each cell of the table has a pile of squares, from the bottom up, with
 // the side of each that faces up.
 type Piles { cells: Map<(Int, Int), List<Spot>> }
@@ -43,6 +69,8 @@ fn Piles.flat() -> Piles {
     ),
   }
 }
+
+fn underside(spot: Spot) -> Spot { Spot { ..spot, side: spot.side.other() } }
 
 fn Piles.cell_of(self, square: Square) -> (Int, Int) {
   @cells.keys().first_where(cell => @cells[cell].any(spot => spot.square == square))
@@ -59,7 +87,7 @@ fn Piles.fold(edit self, is_along_x: Bool, at: Int, way: Way) -> Bool {
   is_low_smaller = low.sum(cell => @cells[cell].size) <= high.sum(cell => @cells[cell].size)
   for (x, y) in if is_low_smaller { low } else { high } {
     pile = @cells.swap_remove((x, y)) else panic("no pile")
-    turned = pile.reversed().map(spot => Spot { ..spot, side: spot.side.other() })
+    turned = pile.reversed().map(spot => underside(spot))
     opposite = if is_along_x { (2 * at - 1 - x, y) } else { (x, 2 * at - 1 - y) }
     edit target = @cells.get_or_insert(opposite, [])
     target = if way is :over { target + turned } else { turned + target }
@@ -95,9 +123,11 @@ test "the sheet agrees with piles of paper, whatever the folds" (folds: List<(Li
 
   for cell, pile in piles.cells {
     expect sheet.stack(pile[0].square) == pile.reversed().map(spot => spot.square)
-    for spot in pile {
+    for position, spot in pile {
       place = sheet.place(spot.square)
       expect (place.x.at, place.y.at) == cell and sheet.faces_up(spot)
+      expect sheet.against(spot) == pile.get(position + 1).map(above => underside(above))
+      expect sheet.against(underside(spot)) == pile.get(position - 1)
     }
   }
 }
