@@ -65,6 +65,8 @@ pub fn flat() -> Sheet {
   Sheet { places, bottom: 0, top: 0 }
 }
 
+pub fn Sheet.is_flat(self) -> Bool { @bottom == @top }
+
 pub fn Sheet.place(self, square: Square) -> Place { @places[square.index()] }
 
 pub fn Sheet.faces_up(self, spot: Spot) -> Bool { @place(spot.square).upper_side() == spot.side }

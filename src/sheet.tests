@@ -1,8 +1,4 @@
-fn at(name: Str) -> Square { grid.parse_square(name) else panic("not a square") }
-
-fn Sheet.then(self, line: Str, way: Way = :over) -> Sheet {
-  @folded(grid.parse_line(line) else panic("not a line"), way) else panic("it can't be folded")
-}
+import ./helpers { at, back, front, folded_by }
 
 // Describes a stack from the top down, with the side of each square that faces up.
 fn Sheet.describe(self, name: Str) -> Text {
@@ -12,40 +8,36 @@ fn Sheet.describe(self, name: Str) -> Text {
 expect flat().describe("C4") == "C4 front"
 
 test "the smaller part turns over, and lands on top or beneath" {
-  expect flat().then("D").describe("F2") == "C2 back, F2 front"
-  expect flat().then("D", :under).describe("F2") == "F2 front, C2 back"
-  expect flat().then("D").describe("I2") == "I2 front"
-  expect flat().then("8").describe("A7") == "A10 back, A7 front"
+  expect folded_by("D").describe("F2") == "C2 back, F2 front"
+  expect folded_by("D under").describe("F2") == "F2 front, C2 back"
+  expect folded_by("D").describe("I2") == "I2 front"
+  expect folded_by("8").describe("A7") == "A10 back, A7 front"
 }
 
 test "a second fold goes through every layer, and reverses the order of those that move" {
-  expect flat().then("H").then("5").describe("P10") == "P1 back, A1 front, A10 back, P10 front"
+  expect folded_by("H, 5").describe("P10") == "P1 back, A1 front, A10 back, P10 front"
 }
 
 test "a line is found wherever earlier folds have put it" {
-  expect flat().then("D").then("B").describe("G1") == "F1 back, C1 front, B1 back, G1 front"
+  expect folded_by("D, B").describe("G1") == "F1 back, C1 front, B1 back, G1 front"
 }
 
 test "the edge of the sheet can't be folded, and nor can the crease that has become its edge" {
   expect flat().folded(each(Line.after_column(15), Line.after_row(9)), :over) is none
-  expect flat().then("D").folded(:after_column(3), :over) is none
+  expect folded_by("D").folded(:after_column(3), :over) is none
 }
-
-fn front(name: Str) -> Spot { Spot { square: at(name), side: :front } }
-
-fn back(name: Str) -> Spot { Spot { square: at(name), side: :back } }
 
 test "nothing touches on a flat sheet" (spot: Spot) { expect flat().against(spot) is none }
 
 test "one fold brings a side against itself, and leaves the other in the open" {
-  expect flat().then("D").against(front("F2")) == front("C2")
-  expect flat().then("D").against(back("F2")) is none
-  expect flat().then("D", :under).against(back("F2")) == back("C2")
-  expect flat().then("D", :under).against(front("F2")) is none
+  expect folded_by("D").against(front("F2")) == front("C2")
+  expect folded_by("D").against(back("F2")) is none
+  expect folded_by("D under").against(back("F2")) == back("C2")
+  expect folded_by("D under").against(front("F2")) is none
 }
 
 test "folding the sheet like a letter brings the front against the back" {
-  letter = flat().then("D").then("K")
+  letter = folded_by("D, K")
   expect letter.against(front("P1")) == back("B1")
   expect letter.against(front("G1")) == front("B1")  // It's under P1 too, but B1 is between them.
   expect letter.against(front("L1")) == front("K1")  // The flap sags where there's nothing between.
@@ -53,8 +45,7 @@ test "folding the sheet like a letter brings the front against the back" {
 
 test "a layer is the part of the sheet between creases" {
   expect flat().layer(at("A1")) == squares
-  expect flat().then("B").then("2").layer(at("B1"))
-    == ["A1", "B1", "A2", "B2"].map(name => at(name))
+  expect folded_by("B, 2").layer(at("B1")) == ["A1", "B1", "A2", "B2"].map(name => at(name))
 }
 
 // A plain model of paper. Each cell of the table has a pile of squares, from the bottom up, with

@@ -1,0 +1,79 @@
+// Where a courier can go on a folded sheet.
+import ./grid { Column, Row, Spot, Square, square_count }
+import ./sheet { Sheet }
+import ./streets { Address, is_street }
+
+// The compass is printed on the paper, so a fold never changes where a direction leads.
+pub type Step = north | east | south | west | cross
+
+// Two spots are next to each other on the same side of the paper.
+pub spec fn are_neighbors(a: Spot, b: Spot) -> Bool {
+  a.side == b.side
+    and (a.square.column - b.square.column).abs() + (a.square.row - b.square.row).abs() == 1
+}
+
+// The only moves there are: along a street, or across to a street that directly touches this one.
+pub spec fn is_fair_move(paper: Sheet, from: Spot, to: Spot) -> Bool {
+  is_street(to) and (are_neighbors(from, to) or paper.touches(from, to))
+}
+
+fn shifted(from: Spot, columns: Int, rows: Int) -> Spot? {
+  column = try Column.of(from.square.column + columns)
+  row = try Row.of(from.square.row + rows)
+  Spot { square: Square { column, row }, side: from.side }
+}
+
+// Where a step leads, or none if there's no street there.
+pub fn after_step(paper: Sheet, from: Spot, step: Step) -> Spot? {
+  claim if result is some(to) { is_fair_move(paper, from, to) }
+  claim every to: Spot {
+    if step is :cross {
+      (result == to) == (is_street(to) and paper.touches(from, to))
+    }
+  }
+
+  to = try match step {
+    :north => shifted(from, 0, -1)
+    :east => shifted(from, 1, 0)
+    :south => shifted(from, 0, 1)
+    :west => shifted(from, -1, 0)
+    :cross => paper.against(from)
+  }
+
+  if is_street(to) { to } else { none }
+}
+
+// A door can't open while roofs or water lie against it.
+pub fn is_buried(paper: Sheet, address: Address) -> Bool {
+  claim if result { not paper.is_flat() }
+
+  paper.against(address.door()) is some(cover) and not is_street(cover)
+}
+
+fn index_of(spot: Spot) -> Size { Int(spot.side) * square_count + spot.square.index() }
+
+// A shortest route, crossings included, or none if the sheet as it lies offers no way.
+pub fn find(paper: Sheet, from: Spot, to: Spot) -> List<Step>? {
+  // A breadth-first search, which records how it first reached each spot.
+  var reached_by: List<(Spot, Step)?> = List.filled(2 * square_count, none)
+  var frontier = Deque<Spot>()
+  frontier.push_back(from)
+  loop {
+    spot = try frontier.pop_front()
+    if spot == to { break }
+    for step in Step.all {
+      next = after_step(paper, spot, step) else continue
+      if next == from or reached_by[index_of(next)] is not none { continue }
+      reached_by[index_of(next)] = (spot, step)
+      frontier.push_back(next)
+    }
+  }
+
+  var steps = List<Step>(), spot = to
+  while reached_by[index_of(spot)] is some((previous, step)) {
+    steps.push(step)
+    spot = previous
+  }
+
+  steps.reversed()
+}
