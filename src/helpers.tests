@@ -21,3 +21,6 @@ pub fn folded_by(folds: Str) -> Sheet {
 
   paper
 }
+
+// The time that long after a test's clock began.
+pub fn after(elapsed: Duration) -> MonotonicTime { MonotonicTime.distant_past() + elapsed }

@@ -1,0 +1,144 @@
+// When the sheet folds and unfolds: the call, its warning, and creases that relax with time.
+import ./grid { Line }
+import ./sheet { Sheet, Way }
+
+pub const warning = 5s
+pub const shortest_hold = 15s  // Nobody can take a shortcut away before it has been open this long.
+pub const longest_hold = 90s
+
+// A thicker fold springs back sooner.
+table hold(creases_beneath: Size) -> Duration {
+  0    => longest_hold
+  1    => 60s
+  else => 30s
+}
+
+// A fold that has been called for, and whose warning is running.
+pub data Call { line: Line, way: Way, lands_at: MonotonicTime, paper: Frozen<Sheet> }
+
+pub data Crease {
+  line: Line,
+  made_at: MonotonicTime,
+  relaxes_at: MonotonicTime,
+  is_warned: Bool = false,  // whether players have been told that it's about to relax
+  before: Frozen<Sheet>,    // the sheet as it lay before this fold
+}
+
+// Each crease is folded through those before it, so only the last one is free to open.
+pub type Folds {
+  pub readonly paper: Frozen<Sheet>,
+  pub readonly creases: List<Crease>,
+  pub readonly call: Call?,
+}
+  // Every crease relaxes in time, and none is pinned down past its time by a later one.
+  claim every crease in @creases { crease.relaxes_at <= crease.made_at + longest_hold }
+  claim every i in 0..@creases.size {
+    every j in 0..i { @creases[i].relaxes_at <= @creases[j].relaxes_at }
+  }
+
+  // With every crease undone, the sheet is flat.
+  claim if @creases.is_empty() { @paper.is_flat() } else { @creases[0].before.is_flat() }
+
+  // The fold that lands is the one that was announced, made on the sheet as it lies.
+  claim if @call is some(call) {
+    @paper.folded(call.line, call.way) == call.paper.value
+      and every crease in @creases { call.lands_at <= crease.relaxes_at }
+  }
+
+pub type Refusal = fold_is_coming | along_the_edge | too_slack | already_flat | already_relaxing
+
+pub type Change = folded(Line) | slackening(Line) | relaxed(Line)
+
+pub fn new() -> Folds {
+  Folds { paper: Frozen.of(sheet.flat()), creases: [], call: none }
+}
+
+// The sheets that undoing each crease would bring back, oldest first, and then the present one.
+pub spec fn Folds.history(self) -> [Frozen<Sheet>] {
+  @creases.map(crease => crease.before) + [@paper]
+}
+
+// Starts the warning for a fold.
+pub fn Folds.call_fold(edit self, line: Line, way: Way, now: MonotonicTime) fails Refusal {
+  claim @history() == (old self).history()
+  claim if fails {
+    self == old self
+  } else {
+    old @call is none
+      and @call is some(call)
+      and call.line == line
+      and call.way == way
+      and call.lands_at == now + 5s
+  }
+
+  if @call is not none { fail :fold_is_coming }
+  paper = @paper.folded(line, way) else fail :along_the_edge
+  lands_at = now + warning
+  if @creases.last() is some(top) and top.relaxes_at < lands_at + shortest_hold { fail :too_slack }
+  @call = Call { line, way, lands_at, paper: Frozen.of(paper) }
+}
+
+// Makes the latest crease relax as soon as it fairly can, and returns it.
+pub fn Folds.call_unfold(edit self, now: MonotonicTime) -> Crease fails Refusal {
+  claim @history() == (old self).history() and @call == old @call
+  claim if fails {
+    self == old self
+  } else {
+    @creases.last() == result
+      and result.relaxes_at >= now + 5s
+      and result.relaxes_at >= result.made_at + 15s
+  }
+
+  if @call is not none { fail :fold_is_coming }
+  edit top = @creases.last() else fail :already_flat
+  relaxes_at = max(now + warning, top.made_at + shortest_hold)
+  if relaxes_at >= top.relaxes_at { fail :already_relaxing }
+  top.relaxes_at = relaxes_at
+  top.is_warned = relaxes_at == now + warning  // The call itself is then the warning.
+  top
+}
+
+// Makes the next change that's due, if there is one. Call it until it returns none.
+pub fn Folds.advance(edit self, now: MonotonicTime) -> Change? {
+  // A fold adds to the history, and undoing it leaves the sheet exactly as it was before that.
+  claim match result {
+    some(:folded(_)) => @history() == (old self).history() + [@paper]
+    some(:relaxed(_)) => @history() + [old @paper] == (old self).history()
+    some(:slackening(_)) | none => @history() == (old self).history()
+  }
+
+  // A fold lands exactly when it has been called for and its warning is over.
+  claim (result is some(:folded(_))) == (old @call is some(call) and call.lands_at <= now)
+  claim @call == if result is some(:folded(_)) { none } else { old @call }
+
+  // A crease relaxes neither early nor late.
+  claim if result is some(:relaxed(_)) {
+    (old @creases).last() is some(top) and top.relaxes_at <= now
+  }
+
+  claim if result is none {
+    every crease in @creases { now < crease.relaxes_at }
+  }
+
+  if copy @call is some(call) and call.lands_at <= now {
+    var relaxes_at = call.lands_at + hold(@creases.size)
+    if @creases.last() is some(top) { relaxes_at = min(relaxes_at, top.relaxes_at) }
+    @creases.push(Crease { line: call.line, made_at: call.lands_at, relaxes_at, before: @paper })
+    @paper = call.paper
+    @call = none
+    return :folded(call.line)
+  }
+
+  top = copy try @creases.last()
+  if top.relaxes_at <= now {
+    @paper = top.before
+    _ = @creases.pop()
+    return :relaxed(top.line)
+  }
+
+  // Several creases may be due at the same moment, and each gets its own warning.
+  edit slack =
+    try @creases.last_where(crease => not crease.is_warned and crease.relaxes_at <= now + warning)
+  slack.is_warned = true
+  :slackening(slack.line)
+}
