@@ -1,0 +1,84 @@
+// A courier on the move. A courier's spot is a square of paper, and only `walk` changes it.
+import ./grid { Spot }
+import ./routes { Step }
+import ./sheet { Sheet }
+import ./streets { Address, is_street }
+
+pub const pace = 1s  // the time that each step takes
+pub const max_queued_steps = 100
+
+// A courier who is standing still has no steps left.
+type Plan = steps(List<Step>) | head_for(Spot)
+
+pub type Courier { pub readonly spot: Spot, plan: Plan, next_step_at: MonotonicTime }
+  claim is_street(@spot)
+  claim every method except [walk] { @spot == old @spot and @next_step_at == old @next_step_at }
+
+pub type Progress =
+  | stepped(Step)     // a step that the player typed
+  | blocked(Step)     // one that led to no street, so that the rest are dropped too
+  | on_the_way(Step)  // a step of a route
+  | arrived(Step)     // the last step of a route
+  | no_way            // The sheet has changed, and the route is gone.
+
+pub type Refusal = too_many_steps | not_a_street | already_there | no_way
+
+pub fn new(start: Address, now: MonotonicTime) -> Courier {
+  Courier { spot: start.door(), plan: :steps([]), next_step_at: now }
+}
+
+pub fn Courier.is_still(self) -> Bool { @plan is :steps([]) }
+
+pub fn Courier.stop(edit self) { @plan = :steps([]) }
+
+// Adds to the steps that the player has typed, and gives up any route.
+pub fn Courier.queue(edit self, step: Step) fails Refusal {
+  if edit @plan is :steps(steps) {
+    if steps.size >= max_queued_steps { fail :too_many_steps }
+    steps.push(step)
+  } else {
+    @plan = :steps([step])
+  }
+}
+
+// Sets out for `goal`, and returns how many steps away it is.
+pub fn Courier.head_for(edit self, paper: Sheet, goal: Spot) -> Size fails Refusal {
+  if not is_street(goal) { fail :not_a_street }
+  if goal == @spot { fail :already_there }
+  route = routes.find(paper, @spot, goal) else fail :no_way
+  @plan = :head_for(goal)
+  route.size
+}
+
+// Takes the next step, if there is one and it's time for it.
+pub fn Courier.walk(edit self, paper: Sheet, now: MonotonicTime) -> Progress? {
+  claim @spot == old @spot or routes.is_fair_move(paper, old @spot, @spot)
+  claim if (old self).is_still() or now < old @next_step_at { self == old self }
+  claim if @spot != old @spot { @next_step_at == now + 1s }
+
+  if now < @next_step_at { return none }
+  step = match @plan {
+    :steps(steps) => try steps.first()
+
+    // The route is found again for each step, since the sheet may have changed since the last.
+    :head_for(goal) => routes.find(paper, @spot, goal)?.first() else {
+      @stop()
+      return :no_way
+    }
+  }
+
+  @spot = routes.after_step(paper, @spot, step) else {
+    @stop()
+    return :blocked(step)
+  }
+
+  @next_step_at = now + pace
+  if edit @plan is :steps(steps) {
+    _ = steps.remove(0)
+    return :stepped(step)
+  }
+
+  if @plan != :head_for(@spot) { return :on_the_way(step) }
+  @stop()
+  :arrived(step)
+}
