@@ -1,8 +1,14 @@
 // Reads what a player types.
+import ./grid { Side, Square }
+import ./routes { Step }
+import ./streets { Address }
 
 pub const max_name_size = 16
 
-pub type Command = who | quit
+// A square with no side is on the courier's own.
+pub type Target = address(Address) | square(Square, Side?)
+
+pub type Command = step(Step) | go(Target) | stop | who | quit
 
 // Other players see a name, so it mustn't be able to pass for a message or steer a terminal.
 pub fn parse_name(line: [u8]) -> Text? {
@@ -14,13 +20,32 @@ pub fn parse_name(line: [u8]) -> Text? {
 pub fn parse(line: [u8]) -> Command? {
   text = (try line.utf8()).lower_ascii()
   match text.words().list() {
+    ["n" | "north"] => :step(:north)
+    ["e" | "east"] => :step(:east)
+    ["s" | "south"] => :step(:south)
+    ["w" | "west"] => :step(:west)
+    ["x" | "cross"] => :step(:cross)
+    ["go", place] => :go(try parse_target(place))
+    ["go", square, side] => :go(:square(try grid.parse_square(square), try Side.from_name(side)))
+    ["stop"] => :stop
     ["who"] => :who
     ["quit"] => :quit
     else => none
   }
 }
 
+// An address can be shortened, even to the initial that's on the map.
+fn parse_target(word: Str) -> Target? {
+  if grid.parse_square(word) is some(square) { return :square(square, none) }
+  :address(try Address.all.first_where(address => address.name.starts_with(word)))
+}
+
 expect parse_name(" Ann2 ") == "ann2"
 expect parse_name(each("", "ann lee", "ann:", "\x1b[2J", "seventeenletterss")) is none
 expect parse(" WHO ") == :who
-expect parse(each("", "who else", "dance")) is none
+expect parse(each("go mill", "go M")) == :go(:address(:mill))
+expect parse("go m1") == :go(:square(Square { column: 12, row: 0 }, none))
+expect parse("go m1 back") == :go(:square(Square { column: 12, row: 0 }, :back))
+expect parse(each("", "who else", "dance", "go moon", "go m1 up", "go mill back")) is none
+
+test "no line makes the parser panic" (line: List<u8>) { _ = parse(line) }

@@ -3,19 +3,26 @@
 import shared_state { SharedState, Table, Tx, Visitor }
 import tasks
 import ./commands { Command }
+import ./play { Message }
+import ./town { Town }
 
 const max_outbox_size = 64 << 10  // A client that falls further behind than this is disconnected.
+const tick = 100ms
 const output_added = tasks.Notify.new()
 
 // What a player has yet to be sent. If `is_last` is set, the connection ends after that.
 pub data Outbox { text: Text = "", is_last: Bool = false }
 
 pub shared port Shared = SharedState<Lobby>
-pub type Lobby { outboxes: Table<Text, Outbox> = Table() }
+
+// Every change copies the town, whose size is bounded by the number of connections.
+pub type Lobby { game: Town, outboxes: Table<Text, Outbox> = Table() }
 
 fn Lobby.visit_tables(edit self, edit visitor: Visitor) { @outboxes.visit(edit visitor) }
 
-pub fn new() -> SharedState<Lobby> { shared_state.new(Lobby {}, Lobby.visit_tables) }
+pub fn new() -> SharedState<Lobby> {
+  shared_state.new(Lobby { game: town.new() }, Lobby.visit_tables)
+}
 
 // This is woken when something is added to the player's outbox.
 pub fn output_for(name: Str) -> tasks.Notify { output_added.derive_from_text(name) }
@@ -39,26 +46,45 @@ fn Lobby.announce(edit self, edit tx: Tx, news: Str) {
   for name in @outboxes.keys() { @tell(edit tx, name, "* {news}") }
 }
 
+fn Lobby.send_all(edit self, edit tx: Tx, messages: [Message]) {
+  for message in messages {
+    match message {
+      :reply(name, text) => @tell(edit tx, name, text)
+      :news(text) => @announce(edit tx, text)
+    }
+  }
+}
+
 // Returns false if the name is taken.
-pub fn Lobby.join(edit self, edit tx: Tx, name: Str) -> Bool {
+pub fn Lobby.join(edit self, edit tx: Tx, name: Str, now: MonotonicTime) -> Bool {
   if @outboxes.has(name) { return false }
   @announce(edit tx, "{name} comes to town.")
   @outboxes.put(name, Outbox {})
-  @tell(edit tx, name, "Welcome, {name}.")
+  messages = play.join(edit @game, name, now)
+  @send_all(edit tx, messages)
   true
 }
 
 pub fn Lobby.leave(edit self, edit tx: Tx, name: Str) {
+  @game.leave(name)
   @outboxes.remove(name)
   @announce(edit tx, "{name} leaves town.")
 }
 
-pub fn Lobby.obey(edit self, edit tx: Tx, name: Str, command: Command) {
-  reply = match command {
-    :who => @outboxes.keys().sorted().join("\n")
-    :quit => "Goodbye."
-  }
-
-  @tell(edit tx, name, reply)
+pub fn Lobby.obey(edit self, edit tx: Tx, name: Str, command: Command, now: MonotonicTime) {
+  messages = play.obey(edit @game, name, command, now)
+  @send_all(edit tx, messages)
   if command is :quit { @outboxes.at_to_edit(name).is_last = true }
+}
+
+// Keeps the town moving between commands, until it's canceled.
+pub fn keep_time() {
+  while tasks.sleep(tick) is :woke {
+    tasks.isolated(() => shared_state.change(Shared, (state, tx) => {
+      messages = play.advance(edit state.game, Clock.monotonic())
+      state.send_all(edit tx, messages)
+    })) catch why {
+      Log.line("the town couldn't advance: {why}")
+    }
+  }
 }

@@ -33,7 +33,22 @@ test "a player is asked for a name until they give one that's plain and free" {
     expect send("new", "ANN") == "That name is taken. Try another.\n"
     expect send("new", "Bob\r").starts_with("Welcome, bob.")
     expect receive("ann") == "* bob comes to town.\n"
-    expect send("ann", "who") == "ann\nbob\n"
+    expect send("ann", "who").lines() == [
+      "ann is at A1 on the front, outside the bakery.",
+      "bob is at E7 on the back, outside the dairy.",
+    ]
+  })
+}
+
+test "a courier keeps walking while the player says nothing" {
+  with_server(() => {
+    join(["ann"])
+    expect send("ann", "go chapel")
+      == "You set out for G3 on the front, outside the chapel: 12 steps.\n"
+    wait(10s)
+    expect receive("ann") == ""
+    wait(2s)
+    expect receive("ann") == "You arrive at G3 on the front, outside the chapel.\n"
   })
 }
 

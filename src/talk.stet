@@ -53,7 +53,7 @@ fn sign_in(edit connection: listener.Connection) -> Player {
       continue
     }
 
-    if shared_state.change(Shared, (state, tx) => state.join(edit tx, name)) {
+    if shared_state.change(Shared, (state, tx) => state.join(edit tx, name, Clock.monotonic())) {
       return Player { name }
     }
 
@@ -63,7 +63,7 @@ fn sign_in(edit connection: listener.Connection) -> Player {
 
 fn handle_line(name: Str, line: [u8]) {
   shared_state.change(Shared, (state, tx) => match commands.parse(line) {
-    some(command) => state.obey(edit tx, name, command)
+    some(command) => state.obey(edit tx, name, command, Clock.monotonic())
     none => state.tell(edit tx, name, "That isn't a command.")
   })
 }

@@ -1,0 +1,74 @@
+import ./helpers { after }
+
+// A town with a clock, which keeps what each player has been told.
+type Session { game: Town, elapsed: Duration = 0s, unread: Map<Text, List<Text>> = Map() }
+
+fn session_of(names: [Str]) -> Session {
+  var session = Session { game: town.new() }
+  for name in names {
+    _ = join(edit session.game, name, after(0s))
+    session.unread[name] = []
+  }
+
+  session
+}
+
+fn Session.keep(edit self, messages: [Message]) {
+  for message in messages {
+    match message {
+      :reply(name, text) => for line in text.lines() { @unread[name].push(line) }
+      :news(text) => for name in @unread.keys() { @unread[name].push("* {text}") }
+    }
+  }
+}
+
+fn Session.read_lines(edit self, name: Str) -> List<Text> { replace(edit @unread[name], []) }
+
+// Returns all that the player hasn't read yet.
+fn Session.send(edit self, name: Str, line: Str) -> List<Text> {
+  command = commands.parse(line) else panic("not a command")
+  messages = obey(edit @game, name, command, after(@elapsed))
+  @keep(messages)
+  @read_lines(name)
+}
+
+fn Session.wait(edit self, seconds: Int) {
+  for _ in 0..seconds {
+    @elapsed += 1s
+    messages = advance(edit @game, after(@elapsed))
+    @keep(messages)
+  }
+}
+
+test "newcomers take turns on the two sides, each at a door of their own" {
+  var session = session_of(["ann", "bob", "cy"])
+  expect session.send("ann", "who") == [
+    "ann is at A1 on the front, outside the bakery.",
+    "bob is at E7 on the back, outside the dairy.",
+    "cy is at G3 on the front, outside the chapel.",
+  ]
+}
+
+test "the first step is taken at once, and the rest wait their turn" {
+  var session = session_of(["ann"])
+  expect session.send("ann", "e") == ["You walk east to B1 on the front."]
+  for line in ["e", "e", "s"] { expect session.send("ann", line) == [] }
+  session.wait(5)
+  expect session.read_lines("ann")
+    == ["You walk east to C1 on the front.", "No street leads east from C1."]
+}
+
+test "a courier can be stopped on the way" {
+  var session = session_of(["ann"])
+  expect session.send("ann", "go a3") == ["You set out for A3 on the front: 6 steps."]
+  session.wait(2)
+  expect session.send("ann", "stop") == ["You stop at C2 on the front."]
+  session.wait(9)
+  expect session.read_lines("ann") == []
+}
+
+test "nobody gets through the paper, or across a fold that isn't there" {
+  var session = session_of(["ann"])
+  expect session.send("ann", "cross") == ["No street touches yours at A1."]
+  expect session.send("ann", each("go forge", "go a1 back"))[0].starts_with("No street leads there")
+}

@@ -1,0 +1,45 @@
+// The whole game: the sheet, and who is on it.
+import ./couriers { Courier, Progress }
+import ./creases { Folds }
+import ./grid { Spot }
+import ./routes { Step }
+import ./streets { Address }
+
+pub type Town { pub readonly folds: Folds, pub readonly couriers: Map<Text, Courier> }
+
+pub fn new() -> Town { Town { folds: creases.new(), couriers: Map() } }
+
+pub fn Town.spot_of(self, name: Str) -> Spot { @couriers[name].spot }
+
+// A newcomer starts on the side that has fewer couriers, at its quietest door.
+pub fn Town.join(edit self, name: Str, now: MonotonicTime) {
+  require not @couriers.has(name)
+
+  start = Address.all.min_by(
+    address => (
+      @couriers.count((_, courier) => courier.spot.side == address.side),
+      @couriers.count((_, courier) => courier.spot == address.door()),
+    )
+  ) else panic("the town has addresses")
+  @couriers[name] = couriers.new(start, now)
+}
+
+pub fn Town.leave(edit self, name: Str) { _ = @couriers.swap_remove(name) }
+
+pub fn Town.queue_step(edit self, name: Str, step: Step) { @couriers[name].queue(step) }
+
+pub fn Town.stop(edit self, name: Str) { @couriers[name].stop() }
+
+pub fn Town.head_for(edit self, name: Str, goal: Spot) -> Size {
+  @couriers[name].head_for(@folds.paper, goal)
+}
+
+pub fn Town.walk(edit self, name: Str, now: MonotonicTime) -> Progress? {
+  // A courier moves only along a street, or across to one that touches theirs as the sheet lies
+  // now.
+  claim @spot_of(name) == (old self).spot_of(name)
+    or routes.is_fair_move(@folds.paper, (old self).spot_of(name), @spot_of(name))
+  claim @folds == old @folds
+
+  @couriers[name].walk(@folds.paper, now)
+}

@@ -1,0 +1,38 @@
+// The sentences that tell a player what has happened.
+import ./couriers { Progress }
+import ./grid { Spot }
+import ./routes
+import ./sheet { Sheet }
+import ./streets
+
+// As in "A1 on the front, outside the bakery".
+pub fn place(spot: Spot) -> Text {
+  door = streets.address_at(spot).map(address => ", outside the {address}") else ""
+  "{spot.square} on the {spot.side}{door}"
+}
+
+pub fn crossing_from(paper: Sheet, spot: Spot) -> Text? {
+  "You can cross to {place(try routes.after_step(paper, spot, :cross))}."
+}
+
+// `spot` is where the courier is afterward. Returns none for the plain steps of a route.
+pub fn progress(made: Progress, paper: Sheet, spot: Spot) -> Text? {
+  crossing = crossing_from(paper, spot).map(sentence => " {sentence}") else ""
+  match made {
+    :stepped(:cross) | :on_the_way(:cross) => "You step across the fold to {place(spot)}."
+    :stepped(step) => "You walk {step} to {place(spot)}.{crossing}"
+    :on_the_way(_) => none
+    :arrived(:cross) => "You step across the fold, and arrive at {place(spot)}."
+    :arrived(_) => "You arrive at {place(spot)}."
+    :blocked(:cross) => "No street touches yours at {spot.square}."
+    :blocked(step) => "No street leads {step} from {spot.square}."
+    :no_way => "The sheet has moved, and your way is gone. You stop at {place(spot)}."
+  }
+}
+
+pub table walking_refusal(refusal: couriers.Refusal) -> Str {
+  :too_many_steps => "You have too many steps waiting. Type stop to drop them."
+  :not_a_street   => "There's no street there."
+  :already_there  => "You are there already."
+  :no_way         => "No street leads there as the sheet lies now. Type help sides."
+}
