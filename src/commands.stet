@@ -1,5 +1,5 @@
 // Reads what a player types.
-import ./grid { Side, Square }
+import ./grid { Line, Side, Square }
 import ./routes { Step }
 import ./streets { Address }
 
@@ -8,7 +8,10 @@ pub const max_name_size = 16
 // A square with no side is on the courier's own.
 pub type Target = address(Address) | square(Square, Side?)
 
-pub type Command = step(Step) | go(Target) | stop | who | quit
+// A fold closes over the caller's head, unless it's away from them.
+pub data Fold { line: Line, is_away: Bool }
+
+pub type Command = step(Step) | go(Target) | stop | fold(Fold) | unfold | who | quit
 
 // Other players see a name, so it mustn't be able to pass for a message or steer a terminal.
 pub fn parse_name(line: [u8]) -> Text? {
@@ -19,7 +22,8 @@ pub fn parse_name(line: [u8]) -> Text? {
 
 pub fn parse(line: [u8]) -> Command? {
   text = (try line.utf8()).lower_ascii()
-  match text.words().list() {
+  words = text.words().list()
+  match words {
     ["n" | "north"] => :step(:north)
     ["e" | "east"] => :step(:east)
     ["s" | "south"] => :step(:south)
@@ -28,8 +32,18 @@ pub fn parse(line: [u8]) -> Command? {
     ["go", place] => :go(try parse_target(place))
     ["go", square, side] => :go(:square(try grid.parse_square(square), try Side.from_name(side)))
     ["stop"] => :stop
+    ["fold", ..] => :fold(try parse_fold(words[1..]))
+    ["unfold"] => :unfold
     ["who"] => :who
     ["quit"] => :quit
+    else => none
+  }
+}
+
+fn parse_fold(words: [Str]) -> Fold? {
+  match words {
+    [line] => Fold { line: try grid.parse_line(line), is_away: false }
+    [line, "away"] => Fold { line: try grid.parse_line(line), is_away: true }
     else => none
   }
 }
@@ -46,6 +60,8 @@ expect parse(" WHO ") == :who
 expect parse(each("go mill", "go M")) == :go(:address(:mill))
 expect parse("go m1") == :go(:square(Square { column: 12, row: 0 }, none))
 expect parse("go m1 back") == :go(:square(Square { column: 12, row: 0 }, :back))
+expect parse("fold 4 away") == :fold(Fold { line: :after_row(3), is_away: true })
+expect parse(each("fold", "fold z", "fold d e")) is none
 expect parse(each("", "who else", "dance", "go moon", "go m1 up", "go mill back")) is none
 
 test "no line makes the parser panic" (line: List<u8>) { _ = parse(line) }

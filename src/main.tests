@@ -60,6 +60,17 @@ test "of players who ask for one name at once, exactly one gets it" {
   })
 }
 
+test "of players who call folds at once, exactly one is obeyed, and all hear the same warning" {
+  with_server(() => {
+    join(["p0", "p1", "p2"])
+    replies = simulate(only: [], () => tasks.map_index(3, i => send("p{i}", "fold {i + 3}")))
+    expect replies.count(reply => reply.contains("A fold has been called already.")) == 2
+    expect replies.all(reply => reply.lines()[0] == replies[0].lines()[0])
+    wait(5s)
+    expect receive("p0").count("The sheet folds along") == 1
+  })
+}
+
 test "quitting or hanging up frees the name" {
   with_server(() => {
     join(["ann", "bob", "cy"])

@@ -1,7 +1,9 @@
 // Plays commands and the passing of time on the town, and says who is to be told what.
-import ./commands { Command, Target }
+import ./commands { Command, Fold, Target }
 import ./couriers
+import ./creases
 import ./grid { Spot }
+import ./sheet { Way }
 import ./town { Town }
 import ./words
 
@@ -14,6 +16,27 @@ pub fn join(edit game: Town, name: Str, now: MonotonicTime) -> List<Message> {
 
 // Makes everything happen that's due by `now`.
 pub fn advance(edit game: Town, now: MonotonicTime) -> List<Message> {
+  move_paper(edit game, now) + move_couriers(edit game, now)
+}
+
+fn move_paper(edit game: Town, now: MonotonicTime) -> List<Message> {
+  var messages = List<Message>()
+  before = copy game.folds.paper
+  while game.move_paper(now) is some(change) {
+    messages.push(:news(words.change(change, game.folds.paper)))
+  }
+
+  if messages.is_empty() or game.folds.paper == before { return messages }
+  for name, courier in game.couriers {
+    if words.crossing_from(game.folds.paper, courier.spot) is some(text) {
+      messages.push(:reply(name, text))
+    }
+  }
+
+  messages
+}
+
+fn move_couriers(edit game: Town, now: MonotonicTime) -> List<Message> {
   var messages = List<Message>()
   for name in game.couriers.keys() {
     made = game.walk(name, now) else continue
@@ -26,21 +49,23 @@ pub fn advance(edit game: Town, now: MonotonicTime) -> List<Message> {
 
 pub fn obey(edit game: Town, name: Str, command: Command, now: MonotonicTime) -> List<Message> {
   earlier = advance(edit game, now)  // so that the command never meets a town that's out of date
-  answer = carry_out(edit game, name, command) catch refusal {
-    some(:reply(name, words.walking_refusal(refusal)))
+  answers = carry_out(edit game, name, command, now) catch refusal {
+    reason = match refusal {
+      couriers.Refusal(why) => words.walking_refusal(why)
+      creases.Refusal(why) => words.folding_refusal(why)
+    }
+
+    [:reply(name, reason)]
   }
 
-  var messages = earlier
-  if answer is some(message) { messages.push(message) }
-  messages + advance(edit game, now)  // so that a rested courier's step is taken at once
+  earlier + answers + advance(edit game, now)  // so that a rested courier's step is taken at once
 }
 
-// Returns none for a step, which is reported when it's taken.
-fn carry_out(edit game: Town, name: Str, command: Command) -> Message? {
+fn carry_out(edit game: Town, name: Str, command: Command, now: MonotonicTime) -> List<Message> {
   reply: Text = match command {
     :step(step) => {
       game.queue_step(name, step)
-      return none
+      return []  // The step is reported when it's taken.
     }
     :go(target) => {
       goal = spot_for(target, game.spot_of(name))
@@ -51,6 +76,12 @@ fn carry_out(edit game: Town, name: Str, command: Command) -> Message? {
       game.stop(name)
       "You stop at {words.place(game.spot_of(name))}."
     }
+    :fold(fold) => return call_fold(edit game, name, fold, now)
+    :unfold => {
+      crease = game.call_unfold(now)
+      left = words.until(crease.relaxes_at, now)
+      return [:news("{name} tugs at the crease at {crease.line}. It opens in {left}.")]
+    }
     :who => {
       names = game.couriers.keys().sorted()
       names.map(each => "{each} is at {words.place(game.spot_of(each))}.").join("\n")
@@ -58,7 +89,18 @@ fn carry_out(edit game: Town, name: Str, command: Command) -> Message? {
     :quit => "Goodbye."
   }
 
-  :reply(name, reply)
+  [:reply(name, reply)]
+}
+
+fn call_fold(edit game: Town, name: Str, fold: Fold, now: MonotonicTime) -> List<Message> {
+  game.call_fold(fold.line, way_for(game, name, fold), now)
+  call = game.folds.call else panic("a fold has just been called")
+  [:news("{name} calls a fold along {call.line}. It lands in {words.until(call.lands_at, now)}.")]
+}
+
+// For a courier who faces the table, a fold over their head goes under the sheet.
+fn way_for(game: Town, name: Str, fold: Fold) -> Way {
+  if game.folds.paper.faces_up(game.spot_of(name)) == fold.is_away { :under } else { :over }
 }
 
 fn spot_for(target: Target, from: Spot) -> Spot {

@@ -72,3 +72,71 @@ test "nobody gets through the paper, or across a fold that isn't there" {
   expect session.send("ann", "cross") == ["No street touches yours at A1."]
   expect session.send("ann", each("go forge", "go a1 back"))[0].starts_with("No street leads there")
 }
+
+test "everyone is warned of a fold, and it moves nobody" {
+  var session = session_of(["ann", "bob"])
+  before = session.send("ann", "who")
+  warning = "* ann calls a fold along H|I. It lands in 5 seconds."
+  expect session.send("ann", "fold h") == [warning]
+  expect session.send("ann", "cross") == ["No street touches yours at A1."]
+  session.wait(4)
+  expect session.read_lines("bob") == [warning]
+  session.wait(1)
+  expect session.read_lines("bob") == ["* The sheet folds along H|I."]
+  expect session.read_lines("ann")
+    == ["* The sheet folds along H|I.", "You can cross to P1 on the front, outside the mill."]
+  expect session.send("ann", "who") == before
+}
+
+test "a courier who has crossed stays there when the crease relaxes" {
+  var session = session_of(["ann"])
+  _ = session.send("ann", "fold h")
+  session.wait(5)
+  expect session.send("ann", "cross").last()
+    == "You step across the fold to P1 on the front, outside the mill."
+  session.wait(90)
+  expect session.send("ann", "cross") == [
+    "* The crease at H|I is slackening, and will open in a few seconds.",
+    "* The crease at H|I opens, and the sheet lies flat.",
+    "No street touches yours at P1.",
+  ]
+}
+
+test "a fold closes on the caller's own side, unless it's away from them" {
+  var session = session_of(["ann", "bob"])
+  (caller, line, closed_side) = each(
+    ("ann", "fold h", grid.Side.front),
+    ("ann", "fold h away", grid.Side.back),
+    ("bob", "fold h", grid.Side.back),
+    ("bob", "fold h away", grid.Side.front),
+  )
+  _ = session.send(caller, line)
+  session.wait(5)
+  expect session.game.folds.paper.against(Spot { square: helpers.at("A1"), side: closed_side })
+    is not none
+}
+
+test "anyone can open a crease early, after a warning" {
+  var session = session_of(["ann", "bob"])
+  expect session.send("bob", "unfold") == ["The sheet is flat already."]
+  _ = session.send("ann", "fold h")
+  session.wait(25)
+  expect session.send("bob", "unfold").last()
+    == "* bob tugs at the crease at H|I. It opens in 5 seconds."
+  session.wait(5)
+  expect session.read_lines("bob") == ["* The crease at H|I opens, and the sheet lies flat."]
+}
+
+test "two folds take a courier to the other side of the paper" {
+  var session = session_of(["ann"])
+  _ = session.send("ann", "go chapel")
+  for line in ["fold d", "fold k"] {
+    session.wait(12)
+    _ = session.send("ann", line)
+  }
+
+  session.wait(5)
+  _ = session.send("ann", "go forge")
+  session.wait(55)
+  expect session.game.spot_of("ann") == helpers.back("A1")
+}

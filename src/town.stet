@@ -1,8 +1,9 @@
 // The whole game: the sheet, and who is on it.
 import ./couriers { Courier, Progress }
-import ./creases { Folds }
-import ./grid { Spot }
+import ./creases { Change, Crease, Folds }
+import ./grid { Line, Spot }
 import ./routes { Step }
+import ./sheet { Way }
 import ./streets { Address }
 
 pub type Town { pub readonly folds: Folds, pub readonly couriers: Map<Text, Courier> }
@@ -42,4 +43,28 @@ pub fn Town.walk(edit self, name: Str, now: MonotonicTime) -> Progress? {
   claim @folds == old @folds
 
   @couriers[name].walk(@folds.paper, now)
+}
+
+// Nobody has moved to another square, or had their plans changed.
+spec fn is_undisturbed(before: Town, after: Town) -> Bool {
+  identical(after.couriers, before.couriers)
+}
+
+pub fn Town.call_fold(edit self, line: Line, way: Way, now: MonotonicTime) {
+  claim is_undisturbed(old self, self)
+
+  @folds.call_fold(line, way, now)
+}
+
+pub fn Town.call_unfold(edit self, now: MonotonicTime) -> Crease {
+  claim is_undisturbed(old self, self)
+
+  @folds.call_unfold(now)
+}
+
+// Makes the next fold or unfolding that's due, if there is one.
+pub fn Town.move_paper(edit self, now: MonotonicTime) -> Change? {
+  claim is_undisturbed(old self, self)
+
+  @folds.advance(now)
 }

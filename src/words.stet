@@ -1,5 +1,6 @@
 // The sentences that tell a player what has happened.
 import ./couriers { Progress }
+import ./creases { Change }
 import ./grid { Spot }
 import ./routes
 import ./sheet { Sheet }
@@ -35,4 +36,26 @@ pub table walking_refusal(refusal: couriers.Refusal) -> Str {
   :not_a_street   => "There's no street there."
   :already_there  => "You are there already."
   :no_way         => "No street leads there as the sheet lies now. Type help sides."
+}
+
+// The time that's left, rounded up.
+pub fn until(deadline: MonotonicTime, now: MonotonicTime) -> Text {
+  (deadline - now).ms().ceil_div(1000).with_noun("second", "seconds")
+}
+
+pub fn change(made: Change, paper: Sheet) -> Text {
+  match made {
+    :folded(line) => "The sheet folds along {line}."
+    :slackening(line) => "The crease at {line} is slackening, and will open in a few seconds."
+    :relaxed(line) if paper.is_flat() => "The crease at {line} opens, and the sheet lies flat."
+    :relaxed(line) => "The crease at {line} opens."
+  }
+}
+
+pub table folding_refusal(refusal: creases.Refusal) -> Str {
+  :fold_is_coming   => "A fold has been called already. Wait for it to land."
+  :along_the_edge   => "That line lies along the edge of the sheet, so there's nothing to fold."
+  :too_slack        => "The last crease is about to open, and won't hold another fold."
+  :already_flat     => "The sheet is flat already."
+  :already_relaxing => "The last crease is about to open already."
 }
