@@ -11,7 +11,17 @@ pub type Target = address(Address) | square(Square, Side?)
 // A fold closes over the caller's head, unless it's away from them.
 pub data Fold { line: Line, is_away: Bool }
 
-pub type Command = step(Step) | go(Target) | stop | fold(Fold) | unfold | who | quit
+pub type Command =
+  | step(Step)
+  | go(Target)
+  | stop
+  | fold(Fold)
+  | unfold
+  | look
+  | stack
+  | sheet
+  | who
+  | quit
 
 // Other players see a name, so it mustn't be able to pass for a message or steer a terminal.
 pub fn parse_name(line: [u8]) -> Text? {
@@ -34,6 +44,9 @@ pub fn parse(line: [u8]) -> Command? {
     ["stop"] => :stop
     ["fold", ..] => :fold(try parse_fold(words[1..]))
     ["unfold"] => :unfold
+    ["l" | "look" | "layer"] => :look
+    ["stack"] => :stack
+    ["sheet" | "map"] => :sheet
     ["who"] => :who
     ["quit"] => :quit
     else => none

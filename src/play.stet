@@ -5,6 +5,7 @@ import ./creases
 import ./grid { Spot }
 import ./sheet { Way }
 import ./town { Town }
+import ./views
 import ./words
 
 pub type Message = reply(name: Text, text: Text) | news(Text)
@@ -82,6 +83,9 @@ fn carry_out(edit game: Town, name: Str, command: Command, now: MonotonicTime) -
       left = words.until(crease.relaxes_at, now)
       return [:news("{name} tugs at the crease at {crease.line}. It opens in {left}.")]
     }
+    :look => views.layer(game, name, now)
+    :stack => views.stack(game, name)
+    :sheet => views.flattened(game, name, now)
     :who => {
       names = game.couriers.keys().sorted()
       names.map(each => "{each} is at {words.place(game.spot_of(each))}.").join("\n")

@@ -1,6 +1,6 @@
 // The geometry of the folded paper: where each square lies on the table, and what it touches.
 // A Sheet never changes. Folding one makes another.
-import ./grid { Line, Side, Spot, Square, square_count, squares, width }
+import ./grid { Line, Side, Spot, Square, height, square_count, squares, width }
 
 // Where a square lies along one of the table's axes, and whether its print runs backward there.
 pub data Offset { at: Int, is_reversed: Bool }
@@ -70,6 +70,16 @@ pub fn Sheet.is_flat(self) -> Bool { @bottom == @top }
 pub fn Sheet.place(self, square: Square) -> Place { @places[square.index()] }
 
 pub fn Sheet.faces_up(self, spot: Spot) -> Bool { @place(spot.square).upper_side() == spot.side }
+
+// Whether the paper bends along a printed line. A fold through several layers creases several.
+pub fn Sheet.is_creased(self, line: Line) -> Bool {
+  match line {
+    :after_column(column) =>
+      column + 1 < width and @places[column].level != @places[column + 1].level
+    :after_row(row) =>
+      row + 1 < height and @places[row * width].level != @places[(row + 1) * width].level
+  }
+}
 
 // A half turn of everything on one side of a line across the table. The line is just before the
 // offset `at`, and a square on level n lands on level `level_sum - n`.

@@ -1,0 +1,163 @@
+// The three ways to see the town: your own layer, the stack that you're in, and the flattened
+// sheet.
+import ./grid { Line, Side, Spot, Square }
+import ./routes
+import ./sheet { Sheet }
+import ./streets
+import ./town { Town }
+import ./words
+
+const legend = "@ you  & courier  + crossing  ! buried door  . street  ## roof  ~~ water"
+
+// The town as one courier sees it, on the sheet as it lies or as it might.
+type Scene { game: read Town, paper: read Sheet, viewer: Str }
+
+fn Scene.here(self) -> Spot { @game.spot_of(@viewer) }
+
+fn Scene.can_cross(self, spot: Spot) -> Bool { routes.after_step(@paper, spot, :cross) is not none }
+
+// A spot is two characters wide: a mark for what's there, and then the ground.
+fn Scene.cell(self, spot: Spot) -> Text {
+  ink = Char(streets.ink(spot))
+  if not streets.is_street(spot) { return "{ink}{ink}" }
+
+  address = streets.address_at(spot)
+  mark = if spot == @here() {
+    "@"
+  } else if address is some(door) and routes.is_buried(@paper, door) {
+    "!"
+  } else if @game.couriers.any((_, courier) => courier.spot == spot) {
+    "&"
+  } else if address is not none and @can_cross(spot) {
+    "+"
+  } else {
+    " "
+  }
+
+  if address is none and @can_cross(spot) { "{mark}+" } else { "{mark}{ink}" }
+}
+
+// Draws the rectangle from `first` to `last` under a title, with any creases that run through it.
+fn panel(
+  paper: Sheet,
+  title: Str,
+  first: Square,
+  last: Square,
+  cell: fn(Square) -> Text,
+) -> List<Text> {
+  var heading = "   "
+  for column in first.column..=last.column {
+    heading.add(" {grid.column_name(column)}")
+    if column < last.column and paper.is_creased(:after_column(column)) { heading.add("|") }
+  }
+
+  var lines: List<Text> = ["   {title}", heading]
+  for row in first.row..=last.row {
+    var line = "{row + 1} ".pad_start(3)
+    for column in first.column..=last.column {
+      line.add(cell(Square { column, row }))
+      if column < last.column and paper.is_creased(:after_column(column)) { line.add("|") }
+    }
+
+    lines.push(line)
+    if row < last.row and paper.is_creased(:after_row(row)) {
+      lines.push("   " + "-".repeat(heading.size - 3))
+    }
+  }
+
+  lines
+}
+
+fn side_by_side(left: [Text], right: [Text]) -> List<Text> {
+  width = left.map(line => line.size).max() else 0
+  List.filled_by(left.size, i => Text("{left[i].pad_end(width)}   {right[i]}".trim_end()))
+}
+
+fn crease_lines(game: Town, now: MonotonicTime) -> List<Text> {
+  var lines = game.folds.creases.map(
+    crease => "The crease at {crease.line} opens in {words.until(crease.relaxes_at, now)}."
+  )
+  if game.folds.call is some(call) {
+    lines.push("A fold along {call.line} lands in {words.until(call.lands_at, now)}.")
+  }
+
+  lines
+}
+
+// The courier's own layer, and beside it, square for square, whatever lies against it.
+pub fn layer(game: Town, viewer: Str, now: MonotonicTime) -> Text {
+  scene = Scene { game, paper: game.folds.paper, viewer }
+  here = scene.here()
+  squares = scene.paper.layer(here.square)
+  (first, last) = (squares[0], squares[squares.size - 1])
+  var lines =
+    panel(scene.paper, "YOUR LAYER", first, last, square => scene.cell(Spot { ..here, square }))
+  if squares.any(square => scene.paper.against(Spot { ..here, square }) is not none) {
+    facing = panel(scene.paper, "AGAINST IT", first, last, square => {
+      scene.paper.against(Spot { ..here, square }).map(spot => scene.cell(spot)) else "  "
+    })
+
+    lines = side_by_side(lines, facing)
+  }
+
+  lines.push(legend)
+  lines.push("You are at {words.place(here)}.")
+  if words.crossing_from(scene.paper, here) is some(sentence) { lines.push(sentence) }
+  (lines + crease_lines(game, now)).join("\n")
+}
+
+// Each square in the courier's stack, from the top down, with what's on its two faces.
+pub fn stack(game: Town, viewer: Str) -> Text {
+  scene = Scene { game, paper: game.folds.paper, viewer }
+  squares = scene.paper.stack(scene.here().square)
+  var lines: List<Text> = [
+    "The stack here has {squares.size.with_noun("layer", "layers")}. From the top:",
+  ]
+  for depth, square in squares {
+    upper = Spot { square, side: scene.paper.place(square).upper_side() }
+    lower = Spot { square, side: upper.side.other() }
+    if depth > 0 {
+      is_open = streets.is_street(upper) and scene.can_cross(upper)
+      lines.push(if is_open { "     <> these two streets touch" } else { "" })
+    }
+
+    lines.push("     {scene.face(upper)}")
+    lines.push("{depth + 1} ".pad_start(5) + "======== {square} ========")
+    lines.push("     {scene.face(lower)}")
+  }
+
+  lines.join("\n")
+}
+
+fn Scene.face(self, spot: Spot) -> Text {
+  ground: Text = match (streets.address_at(spot), streets.ink(spot)) {
+    (some(address), _) if routes.is_buried(@paper, address) => "the {address} (buried)"
+    (some(address), _) => "the {address}"
+    (none, '#') => "roofs"
+    (none, '~') => "water"
+    (none, _) => "a street"
+  }
+
+  names = @game.couriers.keys().filter(name => @game.spot_of(name) == spot).sorted()
+  people = names.map(name => if name == @viewer { "YOU" } else { name })
+  "{spot.side}: {ground}" + if people.is_empty() { "" } else { ", with {people.join(", ")}" }
+}
+
+// Both sides of the whole sheet, laid out flat, with its creases.
+pub fn flattened(game: Town, viewer: Str, now: MonotonicTime) -> Text {
+  scene = Scene { game, paper: game.folds.paper, viewer }
+  (scene.both_sides() + crease_lines(game, now)).join("\n")
+}
+
+fn Scene.both_sides(self) -> List<Text> {
+  (first, last) = (grid.squares[0], grid.squares[grid.square_count - 1])
+  front = panel(@paper, "FRONT", first, last, square => @cell(Spot { square, side: :front }))
+  back = panel(@paper, "BACK", first, last, square => @cell(Spot { square, side: :back }))
+  side_by_side(front, back) + [legend, doors(:front), doors(:back)]
+}
+
+fn doors(side: Side) -> Text {
+  addresses = streets.Address.all.filter(address => address.side == side)
+  "{side}: "
+    + addresses.map(address => "{Char(streets.ink(address.door()))}{address.name[1..]}").join(", ")
+}

@@ -1,0 +1,73 @@
+import ./helpers { after, line }
+
+// Ann is outside the bakery and Bob outside the dairy. The folds land five seconds apart.
+fn town_folded_over(lines: [Str]) -> Town {
+  var game = town.new()
+  for name in ["ann", "bob"] { game.join(name, after(0s)) }
+  for i, name in lines {
+    game.call_fold(line(name), :over, after(5s * i))
+    _ = game.move_paper(after(5s * (i + 1)))
+  }
+
+  game
+}
+
+test "a layer shows only its own squares, beside what lies against each" {
+  expect layer(town_folded_over(["C", "3"]), "ann", after(10s)).lines() == [
+    "   YOUR LAYER      AGAINST IT",
+    "    A B C           A B C",
+    " 1 @B + .        1  + +##",
+    " 2 #### .        2 ## .##",
+    " 3  . + +        3 ## + +",
+    legend,
+    "You are at A1 on the front, outside the bakery.",
+    "You can cross to F1 on the front.",
+    "The crease at C|D opens in 85 seconds.",
+    "The crease at 3|4 opens in 60 seconds.",
+  ]
+}
+
+test "a flat sheet is one layer, with nothing against it" {
+  lines = layer(town_folded_over([]), "bob", after(0s)).lines()
+  expect lines[..3] == [
+    "   YOUR LAYER",
+    "    A B C D E F G H I J K L M N O P",
+    " 1  F## . . . . .## L . . . .## . .",
+  ]
+  expect lines[8] == " 7  . . .##@D . .## . . .## . . . ."
+}
+
+test "a stack is shown from the top, with who is where and which streets touch" {
+  expect stack(town_folded_over(["H"]), "ann").lines() == [
+    "The stack here has 2 layers. From the top:",
+    "     back: the forge",
+    "   1 ======== A1 ========",
+    "     front: the bakery, with YOU",
+    "     <> these two streets touch",
+    "     front: the mill",
+    "   2 ======== P1 ========",
+    "     back: a street",
+  ]
+}
+
+test "the flattened sheet shows both sides, and every crease that a fold has made" {
+  lines = flattened(town_folded_over(["D", "B"]), "ann", after(10s)).lines()
+  expect lines[1].starts_with("    A B| C D| E F| G H I J K L M N O P ")
+  expect lines[8].contains("&D")
+  expect lines.last_items(2)
+    == ["The crease at D|E opens in 85 seconds.", "The crease at B|C opens in 60 seconds."]
+}
+
+test "every view can be drawn, whatever the folds" (folds: List<(Line, sheet.Way)>) {
+  var game = town_folded_over([])
+  for i, (along, way) in folds.first_items(6) {
+    game.call_fold(along, way, after(5s * i)) catch _ { continue }
+    _ = game.move_paper(after(5s * (i + 1)))
+  }
+
+  for name in ["ann", "bob"] {
+    expect layer(game, name, after(30s)).lines().any(row => row != legend and row.contains("@"))
+    expect flattened(game, name, after(30s)).count("@") == 2  // One is in the legend.
+    expect stack(game, name).count("YOU") == 1
+  }
+}
