@@ -10,9 +10,15 @@ pub const max_queued_steps = 100
 // A courier who is standing still has no steps left.
 type Plan = steps(List<Step>) | head_for(Spot)
 
-pub type Courier { pub readonly spot: Spot, plan: Plan, next_step_at: MonotonicTime }
+pub type Courier {
+  pub readonly spot: Spot,
+  pub readonly coins: Int = 0,
+  plan: Plan,
+  next_step_at: MonotonicTime,
+}
   claim is_street(@spot)
   claim every method except [walk] { @spot == old @spot and @next_step_at == old @next_step_at }
+  claim every method except [earn] { @coins == old @coins }
 
 pub type Progress =
   | stepped(Step)     // a step that the player typed
@@ -28,6 +34,8 @@ pub fn new(start: Address, now: MonotonicTime) -> Courier {
 }
 
 pub fn Courier.is_still(self) -> Bool { @plan is :steps([]) }
+
+pub fn Courier.earn(edit self, pay: Int) { @coins += pay }
 
 pub fn Courier.stop(edit self) { @plan = :steps([]) }
 

@@ -20,8 +20,8 @@ pub type Lobby { game: Town, outboxes: Table<Text, Outbox> = Table() }
 
 fn Lobby.visit_tables(edit self, edit visitor: Visitor) { @outboxes.visit(edit visitor) }
 
-pub fn new() -> SharedState<Lobby> {
-  shared_state.new(Lobby { game: town.new() }, Lobby.visit_tables)
+pub fn new(seed: Int) -> SharedState<Lobby> {
+  shared_state.new(Lobby { game: town.new(seed) }, Lobby.visit_tables)
 }
 
 // This is woken when something is added to the player's outbox.

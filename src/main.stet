@@ -1,4 +1,4 @@
-// folded-town --listen HOST:PORT
+// folded-town --listen HOST:PORT [--seed N]
 //
 // Serves The Folded Town to line-by-line clients.
 
@@ -11,12 +11,13 @@ import ./talk
 
 data Options is cli.Cli {
   listen: net.Address,  // where players connect
+  seed: Int?,           // makes the same parcels appear on each run
 }
 
 // The exit code is 2 for a bad option, and 1 for any other failure.
 fn main() {
-  Options { listen: address } = cli.read<Options>("folded-town")
-  with Shared = lobby.new() {
+  Options { listen: address, seed } = cli.read<Options>("folded-town")
+  with Shared = lobby.new(seed else Random.below(1 << 32)) {
     has_listened = listener.serve(
       address.host,
       address.port,

@@ -4,7 +4,7 @@ import ./helpers { after }
 type Session { game: Town, elapsed: Duration = 0s, unread: Map<Text, List<Text>> = Map() }
 
 fn session_of(names: [Str]) -> Session {
-  var session = Session { game: town.new() }
+  var session = Session { game: town.new(1) }
   for name in names {
     _ = join(edit session.game, name, after(0s))
     session.unread[name] = []

@@ -1,14 +1,30 @@
-// The whole game: the sheet, and who is on it.
+// The whole game: the sheet, and the couriers and parcels that are on it.
 import ./couriers { Courier, Progress }
 import ./creases { Change, Crease, Folds }
 import ./grid { Line, Spot }
+import ./post { Parcel, Post }
 import ./routes { Step }
 import ./sheet { Way }
 import ./streets { Address }
 
-pub type Town { pub readonly folds: Folds, pub readonly couriers: Map<Text, Courier> }
+pub type Town {
+  pub readonly folds: Folds,
+  pub readonly couriers: Map<Text, Courier>,
+  pub readonly mail: Post,
+}
+  // No parcel leaves town with its courier.
+  claim every _, parcel in @mail.parcels {
+    if parcel.whereabouts is :carried(name) { @couriers.has(name) }
+  }
 
-pub fn new() -> Town { Town { folds: creases.new(), couriers: Map() } }
+pub fn new(seed: Int) -> Town {
+  var game = Town { folds: creases.new(), couriers: Map(), mail: post.new(seed) }
+  game.restock()
+  game
+}
+
+// There are enough parcels for every courier to carry one, and still leave one at each door.
+fn Town.restock(edit self) { @mail.restock(Address.all.size + @couriers.size) }
 
 pub fn Town.spot_of(self, name: Str) -> Spot { @couriers[name].spot }
 
@@ -23,9 +39,14 @@ pub fn Town.join(edit self, name: Str, now: MonotonicTime) {
     )
   ) else panic("the town has addresses")
   @couriers[name] = couriers.new(start, now)
+  @restock()
 }
 
-pub fn Town.leave(edit self, name: Str) { _ = @couriers.swap_remove(name) }
+// A courier who leaves puts their parcel down where they stood.
+pub fn Town.leave(edit self, name: Str) {
+  _ = @mail.put_down(name, @spot_of(name))
+  _ = @couriers.swap_remove(name)
+}
 
 pub fn Town.queue_step(edit self, name: Str, step: Step) { @couriers[name].queue(step) }
 
@@ -40,14 +61,51 @@ pub fn Town.walk(edit self, name: Str, now: MonotonicTime) -> Progress? {
   // now.
   claim @spot_of(name) == (old self).spot_of(name)
     or routes.is_fair_move(@folds.paper, (old self).spot_of(name), @spot_of(name))
-  claim @folds == old @folds
+  claim @folds == old @folds and identical(@mail, old @mail)
 
   @couriers[name].walk(@folds.paper, now)
 }
 
-// Nobody has moved to another square, or had their plans changed.
+pub fn Town.parcel_of(self, name: Str) -> Parcel? { @mail.parcels[try @mail.carried_by(name)] }
+
+// Picks up a parcel where the courier stands, which is the oldest there unless `wanted` says.
+pub fn Town.pick_up(edit self, name: Str, wanted: Int?) -> Int {
+  spot = @spot_of(name)
+  if @mail.carried_by(name) is not none { fail post.Refusal.hands_full }
+  number = wanted else @mail.lying_at(spot).first() else fail post.Refusal.nothing_here
+  @mail.pick_up(name, spot, number)
+  @restock()
+  number
+}
+
+pub fn Town.put_down(edit self, name: Str) -> Int {
+  @mail.put_down(name, @spot_of(name)) else fail post.Refusal.empty_handed
+}
+
+pub data Delivery { courier: Text, parcel: Parcel }
+
+// Delivers a parcel if its courier has brought it to its door, and that isn't buried.
+pub fn Town.deliver(edit self, number: Int) -> Delivery? {
+  // The courier is paid what's on the label, for a parcel that's now gone for good.
+  claim match result {
+    some(Delivery { courier, parcel }) => (old @mail).is_with(number, courier)
+      and parcel == (old @mail).parcels[number]
+      and @spot_of(courier) == parcel.to.door()
+      and @couriers[courier].coins == (old @couriers)[courier].coins + parcel.pay
+      and not @mail.parcels.has(number)
+    none => identical(@couriers, old @couriers) and identical(@mail, old @mail)
+  }
+
+  :carried(name) = copy try @mail.parcels.get(number)?.whereabouts else return none
+  parcel = try @mail.deliver(number, @spot_of(name), @folds.paper)
+  @couriers[name].earn(parcel.pay)
+  @restock()
+  Delivery { courier: name, parcel }
+}
+
+// No courier or parcel has moved to another square, or changed in any other way.
 spec fn is_undisturbed(before: Town, after: Town) -> Bool {
-  identical(after.couriers, before.couriers)
+  identical(after.couriers, before.couriers) and identical(after.mail, before.mail)
 }
 
 pub fn Town.call_fold(edit self, line: Line, way: Way, now: MonotonicTime) {

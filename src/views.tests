@@ -2,7 +2,7 @@ import ./helpers { after, line }
 
 // Ann is outside the bakery and Bob outside the dairy. The folds land five seconds apart.
 fn town_folded_over(lines: [Str]) -> Town {
-  var game = town.new()
+  var game = town.new(1)
   for name in ["ann", "bob"] { game.join(name, after(0s)) }
   for i, name in lines {
     game.call_fold(line(name), :over, after(5s * i))
