@@ -6,7 +6,7 @@ import ./streets { Address }
 pub const max_name_size = 16
 
 // A square with no side is on the courier's own.
-pub type Target = address(Address) | square(Square, Side?)
+pub type Target = destination | address(Address) | square(Square, Side?)
 
 // A fold closes over the caller's head, unless it's away from them.
 pub data Fold { line: Line, is_away: Bool }
@@ -17,6 +17,9 @@ pub type Command =
   | stop
   | fold(Fold)
   | unfold
+  | jobs
+  | pick_up(number: Int?)
+  | put_down
   | look
   | stack
   | sheet
@@ -39,11 +42,16 @@ pub fn parse(line: [u8]) -> Command? {
     ["s" | "south"] => :step(:south)
     ["w" | "west"] => :step(:west)
     ["x" | "cross"] => :step(:cross)
+    ["go"] => :go(:destination)
     ["go", place] => :go(try parse_target(place))
     ["go", square, side] => :go(:square(try grid.parse_square(square), try Side.from_name(side)))
     ["stop"] => :stop
     ["fold", ..] => :fold(try parse_fold(words[1..]))
     ["unfold"] => :unfold
+    ["jobs"] => :jobs
+    ["take"] => :pick_up(none)
+    ["take", number] => :pick_up(try number.parse_digits(10))
+    ["drop"] => :put_down
     ["l" | "look" | "layer"] => :look
     ["stack"] => :stack
     ["sheet" | "map"] => :sheet
@@ -74,6 +82,8 @@ expect parse(each("go mill", "go M")) == :go(:address(:mill))
 expect parse("go m1") == :go(:square(Square { column: 12, row: 0 }, none))
 expect parse("go m1 back") == :go(:square(Square { column: 12, row: 0 }, :back))
 expect parse("fold 4 away") == :fold(Fold { line: :after_row(3), is_away: true })
+expect parse("take 7") == :pick_up(7)
+expect parse(each("take it", "take 99999999999999999999")) is none
 expect parse(each("fold", "fold z", "fold d e")) is none
 expect parse(each("", "who else", "dance", "go moon", "go m1 up", "go mill back")) is none
 

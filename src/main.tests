@@ -7,7 +7,7 @@ with scenarios
 const greeting = "THE FOLDED TOWN\nWhat is your name, courier?\n"
 
 fn with_server(scenario: fn()) {
-  scenarios.run(main, settings: ["--listen", "127.0.0.1:8090"], scenario)
+  scenarios.run(main, settings: ["--listen", "127.0.0.1:8090", "--seed", "1"], scenario)
 }
 
 // Sends text on the named connection, which stays open, and returns what arrives at once.
@@ -33,10 +33,7 @@ test "a player is asked for a name until they give one that's plain and free" {
     expect send("new", "ANN") == "That name is taken. Try another.\n"
     expect send("new", "Bob\r").starts_with("Welcome, bob.")
     expect receive("ann") == "* bob comes to town.\n"
-    expect send("ann", "who").lines() == [
-      "ann is at A1 on the front, outside the bakery.",
-      "bob is at E7 on the back, outside the dairy.",
-    ]
+    expect send("ann", "who").lines() == ["ann: 0 coins, at A1 front", "bob: 0 coins, at E7 back"]
   })
 }
 
@@ -68,6 +65,27 @@ test "of players who call folds at once, exactly one is obeyed, and all hear the
     expect replies.all(reply => reply.lines()[0] == replies[0].lines()[0])
     wait(5s)
     expect receive("p0").count("The sheet folds along") == 1
+  })
+}
+
+test "of couriers who reach for one parcel at once, exactly one gets it" {
+  with_server(() => {
+    join(["p0", "p1", "p2"])
+    _ = send("p2", "go bakery")
+    wait(13s)
+    replies = simulate(only: [], () => tasks.map(["p0", "p2"], name => send(name, "take 1")))
+    expect replies.count(reply => reply.contains("You take parcel 1,")) == 1
+    expect replies.count(reply => reply.contains("There's no such parcel here.")) == 1
+  })
+}
+
+test "a courier who is cut off leaves their parcel on their square" {
+  with_server(() => {
+    join(["ann", "bob"])
+    _ = write("ann", "take\ne\n")
+    close("ann")
+    wait(100ms)
+    expect send("bob", "jobs").contains("parcel 1 at B1 front, for the mill")
   })
 }
 

@@ -3,6 +3,8 @@ import ./commands { Command, Fold, Target }
 import ./couriers
 import ./creases
 import ./grid { Spot }
+import ./post
+import ./routes
 import ./sheet { Way }
 import ./town { Town }
 import ./views
@@ -17,7 +19,7 @@ pub fn join(edit game: Town, name: Str, now: MonotonicTime) -> List<Message> {
 
 // Makes everything happen that's due by `now`.
 pub fn advance(edit game: Town, now: MonotonicTime) -> List<Message> {
-  move_paper(edit game, now) + move_couriers(edit game, now)
+  move_paper(edit game, now) + move_couriers(edit game, now) + deliver(edit game)
 }
 
 fn move_paper(edit game: Town, now: MonotonicTime) -> List<Message> {
@@ -32,6 +34,12 @@ fn move_paper(edit game: Town, now: MonotonicTime) -> List<Message> {
     if words.crossing_from(game.folds.paper, courier.spot) is some(text) {
       messages.push(:reply(name, text))
     }
+
+    destination = game.parcel_of(name)?.to else continue
+    is_buried = routes.is_buried(game.folds.paper, destination)
+    if is_buried != routes.is_buried(before, destination) {
+      messages.push(:reply(name, words.burial(destination, is_buried)))
+    }
   }
 
   messages
@@ -43,6 +51,26 @@ fn move_couriers(edit game: Town, now: MonotonicTime) -> List<Message> {
     made = game.walk(name, now) else continue
     text = words.progress(made, game.folds.paper, game.spot_of(name)) else continue
     messages.push(:reply(name, text))
+
+    destination = game.parcel_of(name)?.to else continue
+    if game.spot_of(name) == destination.door()
+        and routes.is_buried(game.folds.paper, destination) {
+      messages.push(:reply(name, "The door is buried, and can't open. Wait here, or type unfold."))
+    }
+  }
+
+  messages
+}
+
+fn deliver(edit game: Town) -> List<Message> {
+  var messages = List<Message>()
+  for number in game.mail.parcels.keys() {
+    town.Delivery { courier, parcel } = game.deliver(number) else continue
+    messages.push(
+      :news("{courier} delivers a parcel to the {parcel.to}, for {words.coins(parcel.pay)}.")
+    )
+    messages.push(:reply(courier, "You have {words.coins(game.couriers[courier].coins)}."))
+    for line in views.parcels_here(game, courier) { messages.push(:reply(courier, line)) }
   }
 
   messages
@@ -54,6 +82,7 @@ pub fn obey(edit game: Town, name: Str, command: Command, now: MonotonicTime) ->
     reason = match refusal {
       couriers.Refusal(why) => words.walking_refusal(why)
       creases.Refusal(why) => words.folding_refusal(why)
+      post.Refusal(why) => words.parcel_refusal(why)
     }
 
     [:reply(name, reason)]
@@ -69,9 +98,9 @@ fn carry_out(edit game: Town, name: Str, command: Command, now: MonotonicTime) -
       return []  // The step is reported when it's taken.
     }
     :go(target) => {
-      goal = spot_for(target, game.spot_of(name))
+      goal = spot_for(game, name, target)
       steps = game.head_for(name, goal)
-      "You set out for {words.place(goal)}: {steps.with_noun("step", "steps")}."
+      "You set out for {words.place(goal)}: {words.steps(steps)}."
     }
     :stop => {
       game.stop(name)
@@ -83,13 +112,16 @@ fn carry_out(edit game: Town, name: Str, command: Command, now: MonotonicTime) -
       left = words.until(crease.relaxes_at, now)
       return [:news("{name} tugs at the crease at {crease.line}. It opens in {left}.")]
     }
+    :jobs => views.jobs(game, name)
+    :pick_up(wanted) => {
+      number = game.pick_up(name, wanted)
+      "You take parcel {number}, for {words.label(game.mail.parcels[number])}."
+    }
+    :put_down => "You put down parcel {game.put_down(name)}."
     :look => views.layer(game, name, now)
     :stack => views.stack(game, name)
     :sheet => views.flattened(game, name, now)
-    :who => {
-      names = game.couriers.keys().sorted()
-      names.map(each => "{each} is at {words.place(game.spot_of(each))}.").join("\n")
-    }
+    :who => views.ranking(game)
     :quit => "Goodbye."
   }
 
@@ -99,7 +131,19 @@ fn carry_out(edit game: Town, name: Str, command: Command, now: MonotonicTime) -
 fn call_fold(edit game: Town, name: Str, fold: Fold, now: MonotonicTime) -> List<Message> {
   game.call_fold(fold.line, way_for(game, name, fold), now)
   call = game.folds.call else panic("a fold has just been called")
-  [:news("{name} calls a fold along {call.line}. It lands in {words.until(call.lands_at, now)}.")]
+  left = words.until(call.lands_at, now)
+  var messages: List<Message> = [
+    :news("{name} calls a fold along {call.line}. It lands in {left}."),
+  ]
+  for courier in game.couriers.keys() {
+    destination = game.parcel_of(courier)?.to else continue
+    if routes.is_buried(call.paper, destination)
+        and not routes.is_buried(game.folds.paper, destination) {
+      messages.push(:reply(courier, "It will bury your destination, the {destination}!"))
+    }
+  }
+
+  messages
 }
 
 // For a courier who faces the table, a fold over their head goes under the sheet.
@@ -107,9 +151,10 @@ fn way_for(game: Town, name: Str, fold: Fold) -> Way {
   if game.folds.paper.faces_up(game.spot_of(name)) == fold.is_away { :under } else { :over }
 }
 
-fn spot_for(target: Target, from: Spot) -> Spot {
+fn spot_for(game: Town, name: Str, target: Target) -> Spot {
   match target {
+    :destination => (game.parcel_of(name) else fail post.Refusal.empty_handed).to.door()
     :address(address) => address.door()
-    :square(square, side) => Spot { square, side: side else from.side }
+    :square(square, side) => Spot { square, side: side else game.spot_of(name).side }
   }
 }

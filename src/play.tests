@@ -42,11 +42,8 @@ fn Session.wait(edit self, seconds: Int) {
 
 test "newcomers take turns on the two sides, each at a door of their own" {
   var session = session_of(["ann", "bob", "cy"])
-  expect session.send("ann", "who") == [
-    "ann is at A1 on the front, outside the bakery.",
-    "bob is at E7 on the back, outside the dairy.",
-    "cy is at G3 on the front, outside the chapel.",
-  ]
+  expect session.send("ann", "who")
+    == ["ann: 0 coins, at A1 front", "bob: 0 coins, at E7 back", "cy: 0 coins, at G3 front"]
 }
 
 test "the first step is taken at once, and the rest wait their turn" {
@@ -139,4 +136,42 @@ test "two folds take a courier to the other side of the paper" {
   _ = session.send("ann", "go forge")
   session.wait(55)
   expect session.game.spot_of("ann") == helpers.back("A1")
+}
+
+test "a parcel is delivered across a fold" {
+  var session = session_of(["zoe", "bob"])
+  expect session.send("zoe", each("go", "drop")) == ["You have no parcel. Type jobs to find one."]
+  expect session.send("zoe", "take") == ["You take parcel 1, for the mill (P1 front), 37 coins."]
+  expect session.send("zoe", "take") == ["You can carry only one parcel. Deliver it, or type drop."]
+  _ = session.send("zoe", "fold h")
+  session.wait(5)
+  expect session.send("zoe", "go")[2..] == [
+    "You set out for P1 on the front, outside the mill: 1 step.",
+    "You step across the fold, and arrive at P1 on the front, outside the mill.",
+    "* zoe delivers a parcel to the mill, for 37 coins.",
+    "You have 37 coins.",
+    "Parcel 4 is here, for the glasshouse (A10 back), 50 coins.",
+  ]
+  expect session.send("zoe", "who") == ["zoe: 37 coins, at P1 front", "bob: 0 coins, at E7 back"]
+}
+
+test "one player's shortcut buries another's destination, until the crease relaxes" {
+  var session = session_of(["ann", "bob"])
+  for line in ["take", "go"] { _ = session.send("ann", line) }
+  expect session.send("bob", "fold l away").size == 1
+  session.wait(60)
+  expect session.read_lines("ann").filter(line => not line.contains("cross")) == [
+    "* bob calls a fold along L|M. It lands in 5 seconds.",
+    "It will bury your destination, the mill!",
+    "* The sheet folds along L|M.",
+    "Your destination, the mill, is buried.",
+    "You arrive at P1 on the front, outside the mill.",
+    "The door is buried, and can't open. Wait here, or type unfold.",
+  ]
+  session.wait(35)
+  expect session.read_lines("ann")[1..4] == [
+    "* The crease at L|M opens, and the sheet lies flat.",
+    "Your destination, the mill, is open again.",
+    "* ann delivers a parcel to the mill, for 37 coins.",
+  ]
 }

@@ -52,28 +52,36 @@ pub fn is_buried(paper: Sheet, address: Address) -> Bool {
 
 fn index_of(spot: Spot) -> Size { Int(spot.side) * square_count + spot.square.index() }
 
-// A shortest route, crossings included, or none if the sheet as it lies offers no way.
-pub fn find(paper: Sheet, from: Spot, to: Spot) -> List<Step>? {
-  // A breadth-first search, which records how it first reached each spot.
+// Where a courier can get to from `start`, with the last step of a shortest route to each spot.
+pub type Reach { start: Spot, reached_by: List<(Spot, Step)?> }
+
+// A breadth-first search of the streets, crossings included.
+pub fn explore(paper: Sheet, start: Spot) -> Reach {
   var reached_by: List<(Spot, Step)?> = List.filled(2 * square_count, none)
   var frontier = Deque<Spot>()
-  frontier.push_back(from)
-  loop {
-    spot = try frontier.pop_front()
-    if spot == to { break }
+  frontier.push_back(start)
+  while frontier.pop_front() is some(spot) {
     for step in Step.all {
       next = after_step(paper, spot, step) else continue
-      if next == from or reached_by[index_of(next)] is not none { continue }
+      if next == start or reached_by[index_of(next)] is not none { continue }
       reached_by[index_of(next)] = (spot, step)
       frontier.push_back(next)
     }
   }
 
-  var steps = List<Step>(), spot = to
-  while reached_by[index_of(spot)] is some((previous, step)) {
+  Reach { start, reached_by }
+}
+
+pub fn Reach.route_to(self, goal: Spot) -> List<Step>? {
+  var steps = List<Step>(), spot = goal
+  while spot != @start {
+    (previous, step) = try @reached_by[index_of(spot)]
     steps.push(step)
     spot = previous
   }
 
   steps.reversed()
 }
+
+// A shortest route, or none if the sheet as it lies offers no way.
+pub fn find(paper: Sheet, from: Spot, to: Spot) -> List<Step>? { explore(paper, from).route_to(to) }

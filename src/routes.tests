@@ -34,10 +34,11 @@ test "a fold makes a long walk short" {
 
 test "every street can be walked to from every door on its side, and from none on the other" {
   for address in Address.all {
+    reach = explore(sheet.flat(), address.door())
     for square in grid.squares {
       for side in Side.all {
         spot = Spot { square, side }
-        is_reached = find(sheet.flat(), address.door(), spot) is not none
+        is_reached = reach.route_to(spot) is not none
         expect is_reached == (is_street(spot) and side == address.side)
       }
     }

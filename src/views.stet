@@ -1,5 +1,4 @@
-// The three ways to see the town: your own layer, the stack that you're in, and the flattened
-// sheet.
+// What a player can look at: their own layer, their stack, the flattened sheet, and two lists.
 import ./grid { Line, Side, Spot, Square }
 import ./routes
 import ./sheet { Sheet }
@@ -7,7 +6,7 @@ import ./streets
 import ./town { Town }
 import ./words
 
-const legend = "@ you  & courier  + crossing  ! buried door  . street  ## roof  ~~ water"
+const legend = "@ you  > goal  & courier  * parcel  + crossing  ! buried  ## roof  ~~ water"
 
 // The town as one courier sees it, on the sheet as it lies or as it might.
 type Scene { game: read Town, paper: read Sheet, viewer: Str }
@@ -26,8 +25,12 @@ fn Scene.cell(self, spot: Spot) -> Text {
     "@"
   } else if address is some(door) and routes.is_buried(@paper, door) {
     "!"
+  } else if address is not none and address == @game.parcel_of(@viewer)?.to {
+    ">"
   } else if @game.couriers.any((_, courier) => courier.spot == spot) {
     "&"
+  } else if address is none and not @game.mail.lying_at(spot).is_empty() {
+    "*"  // Nearly every door has a parcel, so those aren't marked.
   } else if address is not none and @can_cross(spot) {
     "+"
   } else {
@@ -103,7 +106,17 @@ pub fn layer(game: Town, viewer: Str, now: MonotonicTime) -> Text {
   lines.push(legend)
   lines.push("You are at {words.place(here)}.")
   if words.crossing_from(scene.paper, here) is some(sentence) { lines.push(sentence) }
-  (lines + crease_lines(game, now)).join("\n")
+  if game.parcel_of(viewer) is some(parcel) {
+    lines.push("You carry a parcel for {words.label(parcel)}.")
+    if routes.is_buried(scene.paper, parcel.to) { lines.push(words.burial(parcel.to, true)) }
+  }
+
+  (lines + parcels_here(game, viewer) + crease_lines(game, now)).join("\n")
+}
+
+pub fn parcels_here(game: Town, viewer: Str) -> List<Text> {
+  game.mail.lying_at(game.spot_of(viewer))
+    .map(number => "Parcel {number} is here, for {words.label(game.mail.parcels[number])}.")
 }
 
 // Each square in the courier's stack, from the top down, with what's on its two faces.
@@ -139,8 +152,9 @@ fn Scene.face(self, spot: Spot) -> Text {
   }
 
   names = @game.couriers.keys().filter(name => @game.spot_of(name) == spot).sorted()
-  people = names.map(name => if name == @viewer { "YOU" } else { name })
-  "{spot.side}: {ground}" + if people.is_empty() { "" } else { ", with {people.join(", ")}" }
+  present = names.map(name => if name == @viewer { Text("YOU") } else { copy name })
+    + @game.mail.lying_at(spot).map(number => "parcel {number}")
+  "{spot.side}: {ground}" + if present.is_empty() { "" } else { ", with {present.join(", ")}" }
 }
 
 // Both sides of the whole sheet, laid out flat, with its creases.
@@ -160,4 +174,35 @@ fn doors(side: Side) -> Text {
   addresses = streets.Address.all.filter(address => address.side == side)
   "{side}: "
     + addresses.map(address => "{Char(streets.ink(address.door()))}{address.name[1..]}").join(", ")
+}
+
+// The parcels that are waiting for a courier, nearest first.
+pub fn jobs(game: Town, viewer: Str) -> Text {
+  reach = routes.explore(game.folds.paper, game.spot_of(viewer))
+  var waiting = List<(Int?, Text)>()
+  for number in game.mail.parcels.keys().sorted() {
+    parcel = game.mail.parcels[number]
+    :lying(spot) = parcel.whereabouts else continue
+    distance = reach.route_to(spot)?.size
+    from = streets.address_at(spot).map(address => "the {address}") else "{spot.square} {spot.side}"
+    how_far = distance.map(count => words.steps(count)) else "no way"
+    waiting.push(
+      (distance, "{how_far.pad_start(9)}  parcel {number} at {from}, for {words.label(parcel)}")
+    )
+  }
+
+  waiting.sort_by(((distance, _)) => distance else Int.max_value())
+  waiting.map(((_, line)) => line).join("\n")
+}
+
+// Every courier, richest first.
+pub fn ranking(game: Town) -> Text {
+  names = game.couriers.keys().sorted().sorted_by(name => -game.couriers[name].coins)
+  lines = names.map(name => {
+    errand = game.parcel_of(name).map(parcel => ", bound for the {parcel.to}") else ""
+    spot = game.spot_of(name)
+    "{name}: {words.coins(game.couriers[name].coins)}, at {spot.square} {spot.side}{errand}"
+  })
+
+  lines.join("\n")
 }

@@ -22,6 +22,7 @@ test "a layer shows only its own squares, beside what lies against each" {
     legend,
     "You are at A1 on the front, outside the bakery.",
     "You can cross to F1 on the front.",
+    "Parcel 1 is here, for the mill (P1 front), 37 coins.",
     "The crease at C|D opens in 85 seconds.",
     "The crease at 3|4 opens in 60 seconds.",
   ]
@@ -40,11 +41,11 @@ test "a flat sheet is one layer, with nothing against it" {
 test "a stack is shown from the top, with who is where and which streets touch" {
   expect stack(town_folded_over(["H"]), "ann").lines() == [
     "The stack here has 2 layers. From the top:",
-    "     back: the forge",
+    "     back: the forge, with parcel 8",
     "   1 ======== A1 ========",
-    "     front: the bakery, with YOU",
+    "     front: the bakery, with YOU, parcel 1",
     "     <> these two streets touch",
-    "     front: the mill",
+    "     front: the mill, with parcel 4",
     "   2 ======== P1 ========",
     "     back: a street",
   ]
@@ -70,4 +71,24 @@ test "every view can be drawn, whatever the folds" (folds: List<(Line, sheet.Way
     expect flattened(game, name, after(30s)).count("@") == 2  // One is in the legend.
     expect stack(game, name).count("YOU") == 1
   }
+}
+
+test "the map marks a courier's destination, and a parcel that's left in the street" {
+  var game = town_folded_over([])
+  _ = game.pick_up("ann", none)
+  game.queue_step("ann", :east)
+  _ = game.walk("ann", after(0s))
+  expect layer(game, "ann", after(0s)).lines()[2] == " 1  B@. .## . . .~~~~ . . .## . .>M"
+  game.leave("ann")
+  expect flattened(game, "bob", after(0s))
+    .lines()[2]
+    .starts_with(" 1  B*. .## . . .~~~~ . . .## . . M")
+}
+
+test "jobs are listed nearest first, as the sheet lies" {
+  lines = jobs(town_folded_over(["H"]), "ann").lines()
+  expect lines.size == 12
+  expect lines[0] == "  0 steps  parcel 1 at the bakery, for the mill (P1 front), 37 coins"
+  expect lines[1] == "   1 step  parcel 4 at the mill, for the glasshouse (A10 back), 50 coins"
+  expect lines[11] == "   no way  parcel 12 at the wharf, for the forge (A1 back), 19 coins"
 }

@@ -2,9 +2,10 @@
 import ./couriers { Progress }
 import ./creases { Change }
 import ./grid { Spot }
+import ./post { Parcel }
 import ./routes
 import ./sheet { Sheet }
-import ./streets
+import ./streets { Address }
 
 // As in "A1 on the front, outside the bakery".
 pub fn place(spot: Spot) -> Text {
@@ -58,4 +59,24 @@ pub table folding_refusal(refusal: creases.Refusal) -> Str {
   :too_slack        => "The last crease is about to open, and won't hold another fold."
   :already_flat     => "The sheet is flat already."
   :already_relaxing => "The last crease is about to open already."
+}
+
+// As in "the mill (P1 front), 37 coins".
+pub fn label(parcel: Parcel) -> Text {
+  door = parcel.to.door()
+  "the {parcel.to} ({door.square} {door.side}), {coins(parcel.pay)}"
+}
+
+pub fn coins(count: Int) -> Text { count.with_noun("coin", "coins") }
+
+pub fn steps(count: Int) -> Text { count.with_noun("step", "steps") }
+
+pub fn burial(destination: Address, is_buried: Bool) -> Text {
+  "Your destination, the {destination}, is {if is_buried { "buried" } else { "open again" }}."
+}
+
+pub table parcel_refusal(refusal: post.Refusal) -> Str {
+  :hands_full   => "You can carry only one parcel. Deliver it, or type drop."
+  :nothing_here => "There's no such parcel here. Type jobs to find one."
+  :empty_handed => "You have no parcel. Type jobs to find one."
 }
