@@ -16,6 +16,7 @@ pub type Command =
   | go(Target)
   | stop
   | fold(Fold)
+  | preview(Fold?)  // With none, it shows the fold that has been called.
   | unfold
   | jobs
   | pick_up(number: Int?)
@@ -47,6 +48,8 @@ pub fn parse(line: [u8]) -> Command? {
     ["go", square, side] => :go(:square(try grid.parse_square(square), try Side.from_name(side)))
     ["stop"] => :stop
     ["fold", ..] => :fold(try parse_fold(words[1..]))
+    ["try"] => :preview(none)
+    ["try", ..] => :preview(try parse_fold(words[1..]))
     ["unfold"] => :unfold
     ["jobs"] => :jobs
     ["take"] => :pick_up(none)

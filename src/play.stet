@@ -100,13 +100,22 @@ fn carry_out(edit game: Town, name: Str, command: Command, now: MonotonicTime) -
     :go(target) => {
       goal = spot_for(game, name, target)
       steps = game.head_for(name, goal)
-      "You set out for {words.place(goal)}: {words.steps(steps)}."
+      "You set out for {words.place(goal)}: {words.distance(steps)}."
     }
     :stop => {
       game.stop(name)
       "You stop at {words.place(game.spot_of(name))}."
     }
     :fold(fold) => return call_fold(edit game, name, fold, now)
+    :preview(some(fold)) => {
+      paper = game.folds.paper.folded(fold.line, way_for(game, name, fold))
+        else fail creases.Refusal.along_the_edge
+      views.preview(game, name, paper)
+    }
+    :preview(none) => match game.folds.call {
+      some(call) => views.preview(game, name, call.paper)
+      none => "No fold has been called. Name a line, as in try H."
+    }
     :unfold => {
       crease = game.call_unfold(now)
       left = words.until(crease.relaxes_at, now)

@@ -175,3 +175,23 @@ test "one player's shortcut buries another's destination, until the crease relax
     "* ann delivers a parcel to the mill, for 37 coins.",
   ]
 }
+
+test "trying a fold shows what it would do, and changes nothing" {
+  var session = session_of(["ann", "bob"])
+  _ = session.send("ann", "take")
+  expect session.send("ann", "try h").last_items(2) == [
+    "After that fold, these would be buried: the theatre.",
+    "To the mill: 37 steps now, and 1 step after that fold.",
+  ]
+  expect session.send("ann", "try p")[0].starts_with("That line lies along the edge")
+  session.wait(10)
+  expect session.game.folds.paper.is_flat() and session.read_lines("bob") == []
+}
+
+test "anyone can see what a fold that has been called will do" {
+  var session = session_of(["ann", "bob"])
+  expect session.send("ann", "try") == ["No fold has been called. Name a line, as in try H."]
+  _ = session.send("bob", "fold 5")
+  _ = session.read_lines("ann")
+  expect session.send("ann", "try") == session.send("ann", "try 5 away")
+}

@@ -163,6 +163,24 @@ pub fn flattened(game: Town, viewer: Str, now: MonotonicTime) -> Text {
   (scene.both_sides() + crease_lines(game, now)).join("\n")
 }
 
+// The flattened sheet as it would be if it lay as `paper` does, and what that would mean.
+pub fn preview(game: Town, viewer: Str, paper: Sheet) -> Text {
+  scene = Scene { game, paper, viewer }
+  var lines = scene.both_sides()
+  buried = streets.Address.all.filter(address => routes.is_buried(paper, address))
+  names = buried.map(address => "the {address}").join(", ")
+  lines.push(
+    "After that fold, these would be buried: {if buried.is_empty() { "none" } else { names }}."
+  )
+  if game.parcel_of(viewer) is some(parcel) {
+    now = words.distance(routes.find(game.folds.paper, scene.here(), parcel.to.door())?.size)
+    then = words.distance(routes.find(paper, scene.here(), parcel.to.door())?.size)
+    lines.push("To the {parcel.to}: {now} now, and {then} after that fold.")
+  }
+
+  lines.join("\n")
+}
+
 fn Scene.both_sides(self) -> List<Text> {
   (first, last) = (grid.squares[0], grid.squares[grid.square_count - 1])
   front = panel(@paper, "FRONT", first, last, square => @cell(Spot { square, side: :front }))
@@ -185,7 +203,7 @@ pub fn jobs(game: Town, viewer: Str) -> Text {
     :lying(spot) = parcel.whereabouts else continue
     distance = reach.route_to(spot)?.size
     from = streets.address_at(spot).map(address => "the {address}") else "{spot.square} {spot.side}"
-    how_far = distance.map(count => words.steps(count)) else "no way"
+    how_far = words.distance(distance)
     waiting.push(
       (distance, "{how_far.pad_start(9)}  parcel {number} at {from}, for {words.label(parcel)}")
     )

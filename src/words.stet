@@ -69,7 +69,9 @@ pub fn label(parcel: Parcel) -> Text {
 
 pub fn coins(count: Int) -> Text { count.with_noun("coin", "coins") }
 
-pub fn steps(count: Int) -> Text { count.with_noun("step", "steps") }
+pub fn distance(steps: Int?) -> Text {
+  steps.map(count => count.with_noun("step", "steps")) else "no way"
+}
 
 pub fn burial(destination: Address, is_buried: Bool) -> Text {
   "Your destination, the {destination}, is {if is_buried { "buried" } else { "open again" }}."
