@@ -1,5 +1,6 @@
 // Reads what a player types.
 import ./grid { Line, Side, Square }
+import ./help { Topic }
 import ./routes { Step }
 import ./streets { Address }
 
@@ -25,6 +26,7 @@ pub type Command =
   | stack
   | sheet
   | who
+  | help(Topic)
   | quit
 
 // Other players see a name, so it mustn't be able to pass for a message or steer a terminal.
@@ -59,6 +61,8 @@ pub fn parse(line: [u8]) -> Command? {
     ["stack"] => :stack
     ["sheet" | "map"] => :sheet
     ["who"] => :who
+    ["help" | "?"] => :help(:commands)
+    ["help", topic] => :help(try Topic.from_name(topic))
     ["quit"] => :quit
     else => none
   }

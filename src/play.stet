@@ -3,6 +3,7 @@ import ./commands { Command, Fold, Target }
 import ./couriers
 import ./creases
 import ./grid { Spot }
+import ./help
 import ./post
 import ./routes
 import ./sheet { Way }
@@ -14,7 +15,7 @@ pub type Message = reply(name: Text, text: Text) | news(Text)
 
 pub fn join(edit game: Town, name: Str, now: MonotonicTime) -> List<Message> {
   game.join(name, now)
-  [:reply(name, "Welcome, {name}. You are at {words.place(game.spot_of(name))}.")]
+  [:reply(name, "Welcome, {name}.\n{views.layer(game, name, now)}\n{help.introduction}")]
 }
 
 // Makes everything happen that's due by `now`.
@@ -131,6 +132,7 @@ fn carry_out(edit game: Town, name: Str, command: Command, now: MonotonicTime) -
     :stack => views.stack(game, name)
     :sheet => views.flattened(game, name, now)
     :who => views.ranking(game)
+    :help(topic) => help.page(topic)
     :quit => "Goodbye."
   }
 

@@ -1,4 +1,5 @@
 import ./helpers { after }
+import ./streets
 
 // A town with a clock, which keeps what each player has been told.
 type Session { game: Town, elapsed: Duration = 0s, unread: Map<Text, List<Text>> = Map() }
@@ -124,18 +125,29 @@ test "anyone can open a crease early, after a warning" {
   expect session.read_lines("bob") == ["* The crease at H|I opens, and the sheet lies flat."]
 }
 
-test "two folds take a courier to the other side of the paper" {
-  var session = session_of(["ann"])
-  _ = session.send("ann", "go chapel")
+test "the two folds in help sides take a courier from either side to any door on the other" {
+  var session = session_of(["ann", "bob"])
+  goal = each(streets.Address.all)
+  name = if goal.side is :back { "ann" } else { "bob" }
+  expect session.send(name, "help sides").join(" ").contains("type fold D")
+  _ = session.send(name, "go g3")
+  session.wait(45)
   for line in ["fold d", "fold k"] {
-    session.wait(12)
-    _ = session.send("ann", line)
+    _ = session.send(name, line)
+    session.wait(5)
   }
 
-  session.wait(5)
-  _ = session.send("ann", "go forge")
+  _ = session.send(name, "go {goal}")
   session.wait(55)
-  expect session.game.spot_of("ann") == helpers.back("A1")
+  expect session.game.spot_of(name) == goal.door()
+}
+
+test "every command in the help is understood" {
+  lines = help.page(:commands).lines()
+  for line in lines[..lines.size - 1] {
+    word = line.cut(' ').0
+    expect commands.parse(if word == "fold" { "fold h" } else { word }) is not none
+  }
 }
 
 test "a parcel is delivered across a fold" {

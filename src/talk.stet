@@ -64,7 +64,7 @@ fn sign_in(edit connection: listener.Connection) -> Player {
 fn handle_line(name: Str, line: [u8]) {
   shared_state.change(Shared, (state, tx) => match commands.parse(line) {
     some(command) => state.obey(edit tx, name, command, Clock.monotonic())
-    none => state.tell(edit tx, name, "That isn't a command.")
+    none => state.tell(edit tx, name, "That isn't a command. Type help to see them.")
   })
 }
 

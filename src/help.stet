@@ -1,0 +1,45 @@
+// What a newcomer needs to know.
+
+pub const introduction = "Carry parcels between addresses, and fold the town to shorten the way.\n"
+  + "To begin, type take and then try H. Type help for all the commands."
+
+pub type Topic = commands | folds | sides
+
+pub fn page(topic: Topic) -> Str {
+  match topic {
+    :commands => """
+      look         your own layer, and what lies against it
+      stack        the layers above and beneath you
+      sheet        both sides of the paper, laid out flat
+      n e s w      walk a square, which takes a second
+      cross        step onto the street that touches yours
+      go [PLACE]   head for your parcel's address, or as in: go mill, go C3, go C3 back
+      stop         stand still
+      jobs         the parcels that are waiting
+      take [N]     pick up a parcel, which is delivered when you reach its door
+      drop         put your parcel down
+      fold LINE    call a fold, as in: fold H, fold 5, fold H away
+      try [LINE]   see what that fold, or the one that has been called, would do
+      unfold       open the last crease early
+      who          everyone in town, and their coins
+      quit         leave town
+      There's more in help folds and help sides.
+      """
+    :folds => """
+      Fold H folds the sheet between columns H and I, and fold 5 between rows 5
+      and 6. It closes over your head, so that your side meets itself. Fold H away
+      bends it behind your back instead. Either way, it lands after five seconds.
+      Where two streets then lie face to face, the map shows + and you can cross.
+      A door with roofs or water against it is buried, and takes no parcels.
+      Squares keep their names and north stays north, however the paper lies.
+      A crease opens after 90 seconds, or sooner if it's folded through others.
+      """
+    :sides => """
+      No street leads round the paper's edge, and one fold only brings a side
+      against itself. To reach the other side, fold the sheet like a letter, so that
+      one flap lands on the outside of the other. For example, stand anywhere from
+      column E to K of the flat sheet, and type fold D. When that has landed, type
+      fold K. After that one lands, go will find a way through.
+      """
+  }
+}
