@@ -15,13 +15,14 @@ pub data Outbox { text: Text = "", is_last: Bool = false }
 
 pub shared port Shared = SharedState<Lobby>
 
-// Every change copies the town, whose size is bounded by the number of connections.
-pub type Lobby { game: Town, outboxes: Table<Text, Outbox> = Table() }
+// The town is frozen so that emptying an outbox, which is most changes, doesn't copy it. The
+// changes that do copy it are bounded by the number of connections.
+pub type Lobby { game: Frozen<Town>, outboxes: Table<Text, Outbox> = Table() }
 
 fn Lobby.visit_tables(edit self, edit visitor: Visitor) { @outboxes.visit(edit visitor) }
 
 pub fn new(seed: Int) -> SharedState<Lobby> {
-  shared_state.new(Lobby { game: town.new(seed) }, Lobby.visit_tables)
+  shared_state.new(Lobby { game: Frozen.of(town.new(seed)) }, Lobby.visit_tables)
 }
 
 // This is woken when something is added to the player's outbox.
@@ -60,19 +61,19 @@ pub fn Lobby.join(edit self, edit tx: Tx, name: Str, now: MonotonicTime) -> Bool
   if @outboxes.has(name) { return false }
   @announce(edit tx, "{name} comes to town.")
   @outboxes.put(name, Outbox {})
-  messages = play.join(edit @game, name, now)
+  messages = @game.edit_value(game => play.join(edit game, name, now))
   @send_all(edit tx, messages)
   true
 }
 
 pub fn Lobby.leave(edit self, edit tx: Tx, name: Str) {
-  @game.leave(name)
+  @game.edit_value(game => game.leave(name))
   @outboxes.remove(name)
   @announce(edit tx, "{name} leaves town.")
 }
 
 pub fn Lobby.obey(edit self, edit tx: Tx, name: Str, command: Command, now: MonotonicTime) {
-  messages = play.obey(edit @game, name, command, now)
+  messages = @game.edit_value(game => play.obey(edit game, name, command, now))
   @send_all(edit tx, messages)
   if command is :quit { @outboxes.at_to_edit(name).is_last = true }
 }
@@ -81,10 +82,19 @@ pub fn Lobby.obey(edit self, edit tx: Tx, name: Str, command: Command, now: Mono
 pub fn keep_time() {
   while tasks.sleep(tick) is :woke {
     tasks.isolated(() => shared_state.change(Shared, (state, tx) => {
-      messages = play.advance(edit state.game, Clock.monotonic())
+      messages = state.game.edit_value(game => play.advance(edit game, Clock.monotonic()))
       state.send_all(edit tx, messages)
     })) catch why {
       Log.line("the town couldn't advance: {why}")
     }
   }
+}
+
+test "an outbox that isn't emptied stops growing, and ends its connection" {
+  var state = Lobby { game: Frozen.of(town.new(1)) }, tx = Tx.for_test()
+  expect state.join(edit tx, "ann", MonotonicTime.distant_past())
+  for _ in 0..200 { state.announce(edit tx, "x".repeat(1000)) }
+  outbox = state.take_outbox("ann")
+  expect outbox.is_last and outbox.text.ends_with("x\nYou fell too far behind. Goodbye.\n")
+  expect outbox.text.size < max_outbox_size + 100
 }

@@ -101,6 +101,18 @@ test "quitting or hanging up frees the name" {
   })
 }
 
+test "a player who stops reading is cut off, and holds nobody up" {
+  with_server(() => {
+    join(["ann", "deaf"])
+    _ = write_bytes("deaf", "sheet\n".repeat(1000), 0s)  // It doesn't stay for the replies.
+    _ = send("ann", "fold h")
+    wait(5s)
+    expect receive("ann").contains("* The sheet folds along H|I.")
+    wait(70s)
+    expect receive("ann").contains("* deaf leaves town.")
+  })
+}
+
 test "a typing mistake is forgiven, but an endless line isn't" {
   with_server(() => {
     join(["ann"])
