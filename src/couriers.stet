@@ -4,8 +4,8 @@ import ./routes { Step }
 import ./sheet { Sheet }
 import ./streets { Address, is_street }
 
-pub const pace = 1s  // the time that each step takes
-pub const max_queued_steps = 100
+const pace = 1s  // the time that each step takes
+const max_queued_steps = 100
 
 // A courier who is standing still has no steps left.
 type Plan = steps(List<Step>) | head_for(Spot)

@@ -2,13 +2,12 @@
 import ./grid { Line }
 import ./sheet { Sheet, Way }
 
-pub const warning = 5s
-pub const shortest_hold = 15s  // Nobody can take a shortcut away before it has been open this long.
-pub const longest_hold = 90s
+const warning = 5s
+const shortest_hold = 15s  // Nobody can take a shortcut away before it has been open this long.
 
 // A thicker fold springs back sooner.
 table hold(creases_beneath: Size) -> Duration {
-  0    => longest_hold
+  0    => 90s
   1    => 60s
   else => 30s
 }
@@ -31,9 +30,17 @@ pub type Folds {
   pub readonly call: Call?,
 }
   // Every crease relaxes in time, and none is pinned down past its time by a later one.
-  claim every crease in @creases { crease.relaxes_at <= crease.made_at + longest_hold }
+  claim every crease in @creases { crease.relaxes_at <= crease.made_at + 90s }
   claim every i in 0..@creases.size {
     every j in 0..i { @creases[i].relaxes_at <= @creases[j].relaxes_at }
+  }
+
+  // Nothing restarts a crease's time.
+  claim every method {
+    every i in 0..min(@creases.size, (old @creases).size) {
+      @creases[i].made_at == (old @creases)[i].made_at
+        and @creases[i].relaxes_at <= (old @creases)[i].relaxes_at
+    }
   }
 
   // With every crease undone, the sheet is flat.
@@ -110,6 +117,11 @@ pub fn Folds.advance(edit self, now: MonotonicTime) -> Change? {
   // A fold lands exactly when it has been called for and its warning is over.
   claim (result is some(:folded(_))) == (old @call is some(call) and call.lands_at <= now)
   claim @call == if result is some(:folded(_)) { none } else { old @call }
+
+  // What lands is the sheet that was announced, and its crease's time starts then.
+  claim if result is some(:folded(_)) {
+    old @call is some(call) and @paper == call.paper and @creases.last()?.made_at == call.lands_at
+  }
 
   // A crease relaxes neither early nor late.
   claim if result is some(:relaxed(_)) {

@@ -17,6 +17,21 @@ pub type Town {
     if parcel.whereabouts is :carried(name) { @couriers.has(name) }
   }
 
+  // Only walking moves a courier, and only a delivery pays one or removes a parcel.
+  claim every method except [walk] {
+    every name, was in old @couriers {
+      if @couriers.get(name) is some(now) { now.spot == was.spot }
+    }
+  }
+  claim every method except [deliver] {
+    every name, was in old @couriers {
+      if @couriers.get(name) is some(now) { now.coins == was.coins }
+    }
+  }
+  claim every method except [deliver] {
+    every number, _ in old @mail.parcels { @mail.parcels.has(number) }
+  }
+
 pub fn new(seed: Int) -> Town {
   var game = Town { folds: creases.new(), couriers: Map(), mail: post.new(seed) }
   game.restock()
@@ -44,6 +59,12 @@ pub fn Town.join(edit self, name: Str, now: MonotonicTime) {
 
 // A courier who leaves puts their parcel down where they stood.
 pub fn Town.leave(edit self, name: Str) {
+  claim every number, _ in old @mail.parcels {
+    if (old @mail).is_with(number, name) {
+      @mail.parcels[number].whereabouts == :lying((old self).spot_of(name))
+    }
+  }
+
   _ = @mail.put_down(name, @spot_of(name))
   _ = @couriers.swap_remove(name)
 }
@@ -61,6 +82,10 @@ pub fn Town.walk(edit self, name: Str, now: MonotonicTime) -> Progress? {
   // now.
   claim @spot_of(name) == (old self).spot_of(name)
     or routes.is_fair_move(@folds.paper, (old self).spot_of(name), @spot_of(name))
+  claim every other: Text {
+    other == name or @couriers.get(other) == (old @couriers).get(other)
+  }
+
   claim @folds == old @folds and identical(@mail, old @mail)
 
   @couriers[name].walk(@folds.paper, now)
