@@ -13,3 +13,30 @@
 5. No fold catches me without its warning.
 6. My destination is never buried for good: every crease relaxes.
 7. No parcel is lost, copied or paid for twice.
+
+## Other rules that a player would notice
+
+### Folds
+- A line is named by the printed grid, and a fold goes through every layer wherever that line now lies. The smaller part moves. A line along the edge of the folded sheet is refused.
+- One fold can be waiting at a time. During its warning, other folds and unfolds are refused. It lands even if its caller has left.
+- The first crease holds for 90 seconds, one folded through it for 60, and any further one for 30. None outlasts a crease beneath it, so they open last first.
+- Everyone is warned five seconds before a crease opens.
+- Every crease holds for at least 15 seconds. An unfold waits for that, and a fold is refused if the crease beneath would open sooner.
+- Paper sags: two squares touch whenever nothing lies between them.
+- Nobody is crushed or trapped. Streets can be walked, and parcels picked up, whatever lies against them.
+
+### Couriers
+- A name is 1 to 16 letters or digits, in any case, and is free again when its player leaves. Coins last as long as the connection.
+- A newcomer starts on the side with fewer couriers, at its quietest door. Couriers never block each other.
+- No street leads round the paper's edge.
+- The compass and the squares' names are printed on the paper, so folds don't change them. Both sides are drawn with column A on the left.
+- Up to 100 typed steps wait their turn, and one that's blocked drops the rest. `go` uses crossings, and finds its route again at each step.
+
+### Parcels
+- A courier carries one parcel. It's delivered as soon as they stand at its door and that isn't buried, and whoever delivers it gets all the pay.
+- A parcel pays a coin for each step of the walk on a flat sheet. One in four is for the other side, and pays 50.
+- A door with no parcel waiting gets a new one, unless the town has as many parcels as it has doors and couriers together.
+
+### Connections
+- The town holds 256 connections.
+- A player is disconnected after 30 minutes without typing (one minute before giving a name), for a line of over 256 bytes, or for not reading what they're sent.
