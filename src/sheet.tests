@@ -27,6 +27,11 @@ test "the edge of the sheet can't be folded, and nor can the crease that has bec
   expect folded_by("D").folded(:after_column(3), :over) is none
 }
 
+test "a crease or the paper's own edge can be folded, where it lies inside the sheet" {
+  expect folded_by("D, K, P").describe("G1") == "F1 back, C1 front, P1 back, B1 back, G1 front"
+  expect folded_by("B, D, B").describe("G1") == "F1 back, B1 back, C1 front, G1 front"
+}
+
 test "nothing touches on a flat sheet" (spot: Spot) { expect flat().against(spot) is none }
 
 test "one fold brings a side against itself, and leaves the other in the open" {
@@ -49,28 +54,29 @@ test "a layer is the part of the sheet between creases" {
 }
 
 // A plain model of paper. Each cell of the table has a pile of squares, from the bottom up, with
-// the side of each that faces up.
-type Piles { cells: Map<(Int, Int), List<Spot>> }
+// the side of each that faces up. Each printed line lies just before the cells that `lines` gives.
+type Piles { cells: Map<(Int, Int), List<Spot>>, lines: Map<Line, Int> }
 
 fn Piles.flat() -> Piles {
+  var lines = Map<Line, Int>()
+  for column in 0..width { lines[:after_column(column)] = column + 1 }
+  for row in 0..height { lines[:after_row(row)] = row + 1 }
   Piles {
     cells: Map.of(
       squares,
       square => ((square.column, square.row), [Spot { square, side: :front }]),
     ),
+    lines,
   }
 }
 
 fn underside(spot: Spot) -> Spot { Spot { ..spot, side: spot.side.other() } }
 
-fn Piles.cell_of(self, square: Square) -> (Int, Int) {
-  @cells.keys().first_where(cell => @cells[cell].any(spot => spot.square == square))
-    else panic("a square is missing")
-}
-
 // Picks up each pile on the smaller side of the line, turns it over, and puts it down opposite.
-// Returns false if one side is empty. The line is just before `at`.
-fn Piles.fold(edit self, is_along_x: Bool, at: Int, way: Way) -> Bool {
+// Returns false if one side is empty.
+fn Piles.fold(edit self, line: Line, way: Way) -> Bool {
+  is_along_x = line is :after_column(_)
+  at = @lines[line]
   low = @cells.keys().filter(((x, y)) => (if is_along_x { x } else { y }) < at)
   high = @cells.keys().filter(cell => not low.has(cell))
   if low.is_empty() or high.is_empty() { return false }
@@ -84,34 +90,17 @@ fn Piles.fold(edit self, is_along_x: Bool, at: Int, way: Way) -> Bool {
     target = if way is :over { target + turned } else { turned + target }
   }
 
+  for other in @lines.keys() {
+    is_parallel = (other is :after_column(_)) == is_along_x
+    if is_parallel and (@lines[other] < at) == is_low_smaller {
+      @lines[other] = 2 * at - @lines[other]
+    }
+  }
+
   true
 }
 
-// Finds a printed line on the table from the squares on either side of it. Returns none for a line
-// that's a crease or an edge, whose side can't be told that way.
-fn Piles.find(self, line: Line) -> (Bool, Int)? {
-  (is_along_x, a, b) = match line {
-    :after_column(column) => {
-      next = try grid.Column.of(column + 1)
-      (true, @cell_of(Square { column, row: 0 }).0, @cell_of(Square { column: next, row: 0 }).0)
-    }
-    :after_row(row) => {
-      next = try grid.Row.of(row + 1)
-      (false, @cell_of(Square { column: 0, row }).1, @cell_of(Square { column: 0, row: next }).1)
-    }
-  }
-
-  if a == b { none } else { (is_along_x, max(a, b)) }
-}
-
-test "the sheet agrees with piles of paper, whatever the folds" (folds: List<(Line, Way)>) {
-  var sheet = flat(), piles = Piles.flat()
-  for (line, way) in folds.first_items(8) {
-    (is_along_x, line_at) = piles.find(line) else continue
-    expect piles.fold(is_along_x, line_at, way)
-    sheet = sheet.folded(line, way) else panic("a line inside the sheet was refused")
-  }
-
+fn expect_same(sheet: Sheet, piles: Piles) {
   for cell, pile in piles.cells {
     expect sheet.stack(pile[0].square) == pile.reversed().map(spot => spot.square)
     for position, spot in pile {
@@ -121,4 +110,30 @@ test "the sheet agrees with piles of paper, whatever the folds" (folds: List<(Li
       expect sheet.against(underside(spot)) == pile.get(position - 1)
     }
   }
+}
+
+// Makes each fold in both, and expects them to refuse the same ones.
+fn fold_both(folds: [(Line, Way)]) -> (Sheet, Piles) {
+  var sheet = flat(), piles = Piles.flat()
+  for (line, way) in folds {
+    folded = sheet.folded(line, way)
+    expect (folded is not none) == piles.fold(line, way)
+    sheet = folded else continue
+  }
+
+  (sheet, piles)
+}
+
+test "the sheet agrees with piles of paper, whatever the folds" (folds: List<(Line, Way)>) {
+  (sheet, piles) = fold_both(folds.first_items(8))
+  expect_same(sheet, piles)
+}
+
+test "the sheet agrees with piles of paper, when a crease or an edge is folded again" {
+  names = each("D K P", "B D B", "9 2 10", "1 3 1")
+  way = each(Way.all)
+  folds = names.words().map(name => (helpers.line(name), way))
+  (sheet, piles) = fold_both(folds)
+  expect sheet != fold_both(folds[..2]).0
+  expect_same(sheet, piles)
 }
