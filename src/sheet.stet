@@ -29,6 +29,11 @@ pub type Sheet { places: List<Place>, bottom: Int, top: Int }
   }
   claim every i in 0..square_count - width { is_joined_south(@places[i], @places[i + width]) }
 
+  // The printed lines stay straight: a column's squares share one x, and a row's share one y.
+  claim every i in 0..square_count {
+    @places[i].x == @places[i % width].x and @places[i].y == @places[i / width * width].y
+  }
+
 // Two squares share an edge, and are in one layer unless that edge is a crease.
 spec fn is_hinged(first: Offset, second: Offset, is_same_level: Bool) -> Bool {
   if first.is_reversed == second.is_reversed {
@@ -56,6 +61,13 @@ pub fn Place.upper_side(self) -> Side {
 }
 
 pub fn flat() -> Sheet {
+  claim result.is_flat()
+  claim every square: Square {
+    result.place(square).x.at == square.column
+      and result.place(square).y.at == square.row
+      and result.faces_up(Spot { square, side: :front })
+  }
+
   places = List.filled_by(square_count, index => Place {
     x: Offset { at: index % width, is_reversed: false },
     y: Offset { at: index / width, is_reversed: false },
@@ -102,9 +114,77 @@ fn Place.turned(self, turn: Turn) -> Place {
   }
 }
 
+// How far along the table a square's middle lies, at right angles to `line`. This is in half
+// squares, so a middle is odd and a line is even.
+spec fn middle(place: Place, line: Line) -> Int {
+  2 * (if line is :after_column(_) { place.x.at } else { place.y.at }) + 1
+}
+
+// Where a printed line lies now, in half squares. It's the east edge of its column, or the south
+// edge of its row.
+spec fn Sheet.position(self, line: Line) -> Int {
+  offset = match line {
+    :after_column(column) => @places[column].x
+    :after_row(row) => @places[row * width].y
+  }
+
+  2 * offset.at + if offset.is_reversed { 0 } else { 2 }
+}
+
+spec fn Sheet.is_before(self, place: Place, line: Line) -> Bool {
+  middle(place, line) < @position(line)
+}
+
+// There's paper on both sides of the line.
+pub spec fn Sheet.spans(self, line: Line) -> Bool {
+  (any place in @places { @is_before(place, line) })
+    and any place in @places { not @is_before(place, line) }
+}
+
+// The flap is the side of the line that has fewer squares, or on a tie, the side before it.
+spec fn Sheet.is_in_flap(self, square: Square, line: Line) -> Bool {
+  count_before = @places.count(place => @is_before(place, line))
+  @is_before(@place(square), line) == (count_before <= square_count - count_before)
+}
+
+// A square has gone to the same distance on the line's other side, and has turned over.
+spec fn Sheet.is_mirror_image(self, was: Place, now: Place, line: Line) -> Bool {
+  middle(now, line) - @position(line) == @position(line) - middle(was, line)
+    and (if line is :after_column(_) { now.y == was.y } else { now.x == was.x })
+    and now.upper_side() != was.upper_side()
+}
+
+spec fn Sheet.is_above(self, a: Square, b: Square) -> Bool { @place(a).level > @place(b).level }
+
 // Folds every layer along the line where `line` now lies. The smaller part is the one that moves.
 // Returns none if the line lies along the edge of the sheet, so that there's nothing to fold.
 pub fn Sheet.folded(self, line: Line, way: Way) -> Sheet? {
+  claim (result is not none) == @spans(line)
+
+  // The flap turns over about the line, and the rest stays exactly where it is.
+  claim if result is some(after) {
+    every square: Square {
+      if @is_in_flap(square, line) {
+        @is_mirror_image(@place(square), after.place(square), line)
+      } else {
+        after.place(square) == @place(square)
+      }
+    }
+  }
+
+  // The flap lands upside down, wholly over or wholly under the rest.
+  claim if result is some(after) {
+    every a: Square {
+      every b: Square {
+        match (@is_in_flap(a, line), @is_in_flap(b, line)) {
+          (true, true) => after.is_above(a, b) == @is_above(b, a)
+          (true, false) => if way is :over { after.is_above(a, b) } else { after.is_above(b, a) }
+          (false, _) => true
+        }
+      }
+    }
+  }
+
   (is_along_x, before_line) = match line {
     :after_column(column) => (true, @place(Square { column, row: 0 }).x)
     :after_row(row) => (false, @place(Square { column: 0, row }).y)
@@ -121,6 +201,19 @@ pub fn Sheet.folded(self, line: Line, way: Way) -> Sheet? {
     bottom: min(@bottom, level_sum - @top),
     top: max(@top, level_sum - @bottom),
   }
+}
+
+// A line between two columns or rows that isn't bent yet can always be folded, and then it is bent.
+pub proof fn folding_creases_the_line(sheet: Sheet, line: Line, way: Way) {
+  require line != :after_column(width - 1) and line != :after_row(height - 1)
+  require not sheet.is_creased(line)
+  claim sheet.folded(line, way) is some(after) and after.is_creased(line)
+}
+
+// No fold straightens a crease.
+pub proof fn folding_keeps_creases(sheet: Sheet, line: Line, way: Way, crease: Line) {
+  require sheet.is_creased(crease)
+  claim if sheet.folded(line, way) is some(after) { after.is_creased(crease) }
 }
 
 // The squares that lie over and under `square`, and that square itself, from the top down.
