@@ -35,12 +35,39 @@ pub fn new(start: Address, now: MonotonicTime) -> Courier {
 
 pub fn Courier.is_still(self) -> Bool { @plan is :steps([]) }
 
+// The steps that the player has typed, and that are waiting their turn.
+pub spec fn Courier.typed_steps(self) -> [Step] {
+  if @plan is :steps(steps) { steps } else { [] }
+}
+
+// If a typed step was due, it has led where it says. If no street lay there, the courier has
+// stopped where they were.
+pub spec fn follows_typed_step(
+  before: Courier,
+  after: Courier,
+  paper: Sheet,
+  now: MonotonicTime,
+) -> Bool {
+  step = before.typed_steps().first() else return true
+  if now < before.next_step_at { return after == before }
+  if routes.leads_to(paper, before.spot, step, after.spot) {
+    after.typed_steps() == before.typed_steps()[1..]
+  } else {
+    after.spot == before.spot
+      and after.is_still()
+      and every to: Spot { not routes.leads_to(paper, before.spot, step, to) }
+  }
+}
+
 pub fn Courier.earn(edit self, pay: Int) { @coins += pay }
 
 pub fn Courier.stop(edit self) { @plan = :steps([]) }
 
 // Adds to the steps that the player has typed, and gives up any route.
 pub fn Courier.queue(edit self, step: Step) fails Refusal {
+  claim fails == ((old self).typed_steps().size >= 100)
+  claim if fails { self == old self } else { @typed_steps() == (old self).typed_steps() + [step] }
+
   if edit @plan is :steps(steps) {
     if steps.size >= max_queued_steps { fail :too_many_steps }
     steps.push(step)
@@ -63,6 +90,7 @@ pub fn Courier.walk(edit self, paper: Sheet, now: MonotonicTime) -> Progress? {
   claim @spot == old @spot or routes.is_fair_move(paper, old @spot, @spot)
   claim if (old self).is_still() or now < old @next_step_at { self == old self }
   claim if @spot != old @spot { @next_step_at == now + 1s }
+  claim follows_typed_step(old self, self, paper, now)
 
   if now < @next_step_at { return none }
   step = match @plan {

@@ -17,6 +17,19 @@ pub spec fn is_fair_move(paper: Sheet, from: Spot, to: Spot) -> Bool {
   is_street(to) and (are_neighbors(from, to) or paper.touches(from, to))
 }
 
+// North is toward row 1 and west is toward column A, on either side of the paper.
+pub spec fn leads_to(paper: Sheet, from: Spot, step: Step, to: Spot) -> Bool {
+  eastward = to.square.column - from.square.column
+  southward = to.square.row - from.square.row
+  is_street(to) and match step {
+    :north => to.side == from.side and eastward == 0 and southward == -1
+    :east => to.side == from.side and eastward == 1 and southward == 0
+    :south => to.side == from.side and eastward == 0 and southward == 1
+    :west => to.side == from.side and eastward == -1 and southward == 0
+    :cross => paper.touches(from, to)
+  }
+}
+
 fn shifted(from: Spot, columns: Int, rows: Int) -> Spot? {
   column = try Column.of(from.square.column + columns)
   row = try Row.of(from.square.row + rows)
@@ -26,11 +39,7 @@ fn shifted(from: Spot, columns: Int, rows: Int) -> Spot? {
 // Where a step leads, or none if there's no street there.
 pub fn after_step(paper: Sheet, from: Spot, step: Step) -> Spot? {
   claim if result is some(to) { is_fair_move(paper, from, to) }
-  claim every to: Spot {
-    if step is :cross {
-      (result == to) == (is_street(to) and paper.touches(from, to))
-    }
-  }
+  claim every to: Spot { (result == to) == leads_to(paper, from, step, to) }
 
   to = try match step {
     :north => shifted(from, 0, -1)
@@ -45,9 +54,20 @@ pub fn after_step(paper: Sheet, from: Spot, step: Step) -> Spot? {
 
 // A door can't open while roofs or water lie against it.
 pub fn is_buried(paper: Sheet, address: Address) -> Bool {
+  claim result == any cover: Spot {
+    paper.touches(address.door(), cover) and streets.ink(cover) is '#' | '~'
+  }
+
   claim if result { not paper.is_flat() }
 
   paper.against(address.door()) is some(cover) and not is_street(cover)
+}
+
+// A shortcut never buries the place that it leads to.
+pub proof fn shortcut_leaves_its_door_open(paper: Sheet, from: Spot, address: Address) {
+  claim if after_step(paper, from, :cross) == address.door() and is_street(from) {
+    not is_buried(paper, address)
+  }
 }
 
 fn index_of(spot: Spot) -> Size { Int(spot.side) * square_count + spot.square.index() }

@@ -82,6 +82,7 @@ pub fn Town.walk(edit self, name: Str, now: MonotonicTime) -> Progress? {
   // now.
   claim @spot_of(name) == (old self).spot_of(name)
     or routes.is_fair_move(@folds.paper, (old self).spot_of(name), @spot_of(name))
+  claim couriers.follows_typed_step((old @couriers)[name], @couriers[name], @folds.paper, now)
   claim every other: Text {
     other == name or @couriers.get(other) == (old @couriers).get(other)
   }
