@@ -35,6 +35,17 @@ pub type Folds {
     every j in 0..i { @creases[i].relaxes_at <= @creases[j].relaxes_at }
   }
 
+  // Every crease holds for 15 seconds, and so will the one that has been called for.
+  claim every crease in @creases { crease.made_at + 15s <= crease.relaxes_at }
+  claim if @call is some(call) {
+    every crease in @creases { call.lands_at + 15s <= crease.relaxes_at }
+  }
+
+  // Only time moves the paper or ends a call, and only time or an unfold changes a crease.
+  claim every method except [advance] { @paper == old @paper }
+  claim every method except [advance, call_fold] { @call == old @call }
+  claim every method except [advance, call_unfold] { @creases == old @creases }
+
   // Nothing restarts a crease's time.
   claim every method {
     every i in 0..min(@creases.size, (old @creases).size) {
@@ -47,10 +58,7 @@ pub type Folds {
   claim if @creases.is_empty() { @paper.is_flat() } else { @creases[0].before.is_flat() }
 
   // The fold that lands is the one that was announced, made on the sheet as it lies.
-  claim if @call is some(call) {
-    @paper.folded(call.line, call.way) == call.paper.value
-      and every crease in @creases { call.lands_at <= crease.relaxes_at }
-  }
+  claim if @call is some(call) { @paper.folded(call.line, call.way) == call.paper.value }
 
 pub type Refusal = fold_is_coming | along_the_edge | too_slack | already_flat | already_relaxing
 
@@ -65,9 +73,21 @@ pub spec fn Folds.history(self) -> [Frozen<Sheet>] {
   @creases.map(crease => crease.before) + [@paper]
 }
 
+// No fold is due to land, no crease is due to open, and each that opens within five seconds has had
+// its warning.
+pub spec fn Folds.is_up_to_date(self, now: MonotonicTime) -> Bool {
+  (if @call is some(call) { now < call.lands_at }) and every crease in @creases {
+    now < crease.relaxes_at and (crease.is_warned or now + 5s < crease.relaxes_at)
+  }
+}
+
 // Starts the warning for a fold.
 pub fn Folds.call_fold(edit self, line: Line, way: Way, now: MonotonicTime) fails Refusal {
   claim @history() == (old self).history()
+  claim succeeds
+    == (old @call is none
+      and @paper.spans(line)
+      and every crease in @creases { now + 5s + 15s <= crease.relaxes_at })
   claim if fails {
     self == old self
   } else {
@@ -96,6 +116,21 @@ pub fn Folds.call_unfold(edit self, now: MonotonicTime) -> Crease fails Refusal 
       and result.relaxes_at >= result.made_at + 15s
   }
 
+  // It's obeyed whenever that would open the crease sooner, and it changes no other crease.
+  claim succeeds
+    == (@call is none
+      and (old @creases).last() is some(top)
+      and now + 5s < top.relaxes_at
+      and top.made_at + 15s < top.relaxes_at)
+  claim if succeeds {
+    (result.relaxes_at == now + 5s or result.relaxes_at == result.made_at + 15s)
+      and result.line == (old @creases).last()?.line
+      and every i in 0..@creases.size - 1 { @creases[i] == (old @creases)[i] }
+  }
+
+  // If the crease opens more than five seconds from now, its own warning is still to come.
+  claim if succeeds { result.is_warned == (result.relaxes_at == now + 5s) }
+
   if @call is not none { fail :fold_is_coming }
   edit top = @creases.last() else fail :already_flat
   relaxes_at = max(now + warning, top.made_at + shortest_hold)
@@ -119,18 +154,48 @@ pub fn Folds.advance(edit self, now: MonotonicTime) -> Change? {
   claim @call == if result is some(:folded(_)) { none } else { old @call }
 
   // What lands is the sheet that was announced, and its crease's time starts then.
-  claim if result is some(:folded(_)) {
-    old @call is some(call) and @paper == call.paper and @creases.last()?.made_at == call.lands_at
+  claim if result is some(:folded(line)) {
+    old @call is some(call)
+      and @paper == call.paper
+      and @creases.last() is some(top)
+      and @creases == old @creases + [top]
+      and top.made_at == call.lands_at
+      and line == call.line
+      and top.line == line
+      and not top.is_warned
   }
 
   // A crease relaxes neither early nor late.
-  claim if result is some(:relaxed(_)) {
-    (old @creases).last() is some(top) and top.relaxes_at <= now
+  claim if result is some(:relaxed(line)) {
+    (old @creases).last() is some(top)
+      and top.relaxes_at <= now
+      and top.line == line
+      and @creases + [top] == old @creases
   }
 
-  claim if result is none {
-    every crease in @creases { now < crease.relaxes_at }
+  // No fold is waiting when a crease opens, so a sheet that comes flat stays flat for five seconds.
+  claim if result is some(:relaxed(_)) { @call is none }
+
+  // A crease counts as warned only by having its warning, once, in its last five seconds.
+  claim if result is some(:slackening(line)) {
+    any i, crease in old @creases {
+      crease.line == line
+        and not crease.is_warned
+        and now < crease.relaxes_at <= now + 5s
+        and @creases == (old @creases).with_item_at(i, Crease { ..crease, is_warned: true })
+    }
   }
+
+  // So none opens unwarned, unless more than five seconds go by with no call of this.
+  claim every earlier: MonotonicTime {
+    if result is some(:relaxed(_)) and (old self).is_up_to_date(earlier) and now <= earlier + 5s {
+      (old @creases).last()?.is_warned == true
+    }
+  }
+
+  // It goes on until nothing is due, and that includes the warnings.
+  claim (result is none) == (old self).is_up_to_date(now)
+  claim if result is none { self == old self }
 
   if copy @call is some(call) and call.lands_at <= now {
     var relaxes_at = call.lands_at + hold(@creases.size)

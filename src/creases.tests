@@ -93,3 +93,40 @@ test "whatever is called for, each undoing is exact and the sheet keeps coming f
     }
   }
 }
+
+// What the players have heard of a crease.
+data Heard { landed: Duration, warned: Duration? = none }
+
+test "whatever is called for, each crease holds 15 seconds, and is warned of five before it opens" (
+  actions: List<Action>,
+) {
+  var folds = new(), elapsed = 0s, heard = List<Heard>()
+  for action in actions.first_items(30) + [:wait(39), :wait(39), :wait(39)] {
+    match action {
+      :fold(along, way) => folds.call_fold(along, way, after(elapsed)) catch _ {}
+      :unfold => {
+        crease = folds.call_unfold(after(elapsed)) catch _ { continue }
+        if crease.relaxes_at == after(elapsed + 5s) { heard[heard.size - 1].warned = elapsed }
+      }
+      :wait(seconds) => for _ in 0..Int(seconds) % 40 {
+        elapsed += 1s
+        for change in folds.changes_by(elapsed) {
+          match change {
+            :folded(_) => heard.push(Heard { landed: elapsed })
+            :slackening(_) => {
+              edit next = heard.last_where(crease => crease.warned is none)
+                else panic("a crease was warned of twice")
+              next.warned = elapsed
+            }
+            :relaxed(_) => {
+              opened = heard.pop() else panic("no crease had landed")
+              expect elapsed - opened.landed >= 15s and opened.warned == elapsed - 5s
+            }
+          }
+        }
+      }
+    }
+  }
+
+  expect heard == []
+}
