@@ -17,6 +17,9 @@ pub type Town {
     if parcel.whereabouts is :carried(name) { @couriers.has(name) }
   }
 
+  // Only calling for a fold or an unfold, and the passing of time, change the folds.
+  claim every method except [call_fold, call_unfold, move_paper] { @folds == old @folds }
+
   // Only walking moves a courier, and only a delivery pays one or removes a parcel.
   claim every method except [walk] {
     every name, was in old @couriers {
@@ -33,6 +36,8 @@ pub type Town {
   }
 
 pub fn new(seed: Int) -> Town {
+  claim result.folds == creases.new()
+
   var game = Town { folds: creases.new(), couriers: Map(), mail: post.new(seed) }
   game.restock()
   game
@@ -87,7 +92,7 @@ pub fn Town.walk(edit self, name: Str, now: MonotonicTime) -> Progress? {
     other == name or @couriers.get(other) == (old @couriers).get(other)
   }
 
-  claim @folds == old @folds and identical(@mail, old @mail)
+  claim identical(@mail, old @mail)
 
   @couriers[name].walk(@folds.paper, now)
 }
@@ -134,14 +139,36 @@ spec fn is_undisturbed(before: Town, after: Town) -> Bool {
   identical(after.couriers, before.couriers) and identical(after.mail, before.mail)
 }
 
+// Each of these three is what one of the methods of Folds makes of `folds`, with its answer. The
+// town's methods claim to do just that, so every rule of the folds is a rule of the town.
+spec fn after_fold_call(folds: Folds, line: Line, way: Way, now: MonotonicTime) -> (Folds, Bool) {
+  var after = folds
+  after.call_fold(line, way, now) catch _ { return (after, false) }
+  (after, true)
+}
+
+spec fn after_unfold_call(folds: Folds, now: MonotonicTime) -> (Folds, Crease?) {
+  var after = folds
+  crease = after.call_unfold(now) catch _ { return (after, none) }
+  (after, crease)
+}
+
+spec fn after_advance(folds: Folds, now: MonotonicTime) -> (Folds, Change?) {
+  var after = folds
+  change = after.advance(now)
+  (after, change)
+}
+
 pub fn Town.call_fold(edit self, line: Line, way: Way, now: MonotonicTime) {
   claim is_undisturbed(old self, self)
+  claim (@folds, succeeds) == after_fold_call(old @folds, line, way, now)
 
   @folds.call_fold(line, way, now)
 }
 
 pub fn Town.call_unfold(edit self, now: MonotonicTime) -> Crease {
   claim is_undisturbed(old self, self)
+  claim (@folds, if succeeds { some(result) } else { none }) == after_unfold_call(old @folds, now)
 
   @folds.call_unfold(now)
 }
@@ -149,6 +176,7 @@ pub fn Town.call_unfold(edit self, now: MonotonicTime) -> Crease {
 // Makes the next fold or unfolding that's due, if there is one.
 pub fn Town.move_paper(edit self, now: MonotonicTime) -> Change? {
   claim is_undisturbed(old self, self)
+  claim (@folds, result) == after_advance(old @folds, now)
 
   @folds.advance(now)
 }
