@@ -81,9 +81,35 @@ pub spec fn Folds.is_up_to_date(self, now: MonotonicTime) -> Bool {
   }
 }
 
+// How the sheet will lie at `time`, if nobody calls for anything more.
+pub spec fn Folds.forecast(self, time: MonotonicTime) -> Frozen<Sheet> {
+  if @creases.find_where(crease => crease.relaxes_at <= time) is some(lowest_open) {
+    return @creases[lowest_open].before
+  }
+
+  call = @call else return @paper
+  lasts = if @creases.size == 0 { 90s } else if @creases.size == 1 { 60s } else { 30s }
+  if call.lands_at <= time < call.lands_at + lasts { call.paper } else { @paper }
+}
+
+// The sheet will lie just as it was going to, from `now` on.
+pub spec fn keeps_forecast(before: Folds, after: Folds, now: MonotonicTime) -> Bool {
+  every time: MonotonicTime {
+    if now <= time { after.forecast(time) == before.forecast(time) }
+  }
+}
+
+// The sheet will lie just as it was going to, for the next five seconds.
+pub spec fn springs_no_surprise(before: Folds, after: Folds, now: MonotonicTime) -> Bool {
+  every time: MonotonicTime {
+    if now <= time < now + 5s { after.forecast(time) == before.forecast(time) }
+  }
+}
+
 // Starts the warning for a fold.
 pub fn Folds.call_fold(edit self, line: Line, way: Way, now: MonotonicTime) fails Refusal {
   claim @history() == (old self).history()
+  claim springs_no_surprise(old self, self, now)
   claim succeeds
     == (old @call is none
       and @paper.spans(line)
@@ -108,6 +134,7 @@ pub fn Folds.call_fold(edit self, line: Line, way: Way, now: MonotonicTime) fail
 // Makes the latest crease relax as soon as it fairly can, and returns it.
 pub fn Folds.call_unfold(edit self, now: MonotonicTime) -> Crease fails Refusal {
   claim @history() == (old self).history() and @call == old @call
+  claim springs_no_surprise(old self, self, now)
   claim if fails {
     self == old self
   } else {
@@ -196,6 +223,10 @@ pub fn Folds.advance(edit self, now: MonotonicTime) -> Change? {
   // It goes on until nothing is due, and that includes the warnings.
   claim (result is none) == (old self).is_up_to_date(now)
   claim if result is none { self == old self }
+
+  // Time only does what was forecast.
+  claim keeps_forecast(old self, self, now)
+  claim if result is none { @paper == @forecast(now) }
 
   if copy @call is some(call) and call.lands_at <= now {
     var relaxes_at = call.lands_at + hold(@creases.size)

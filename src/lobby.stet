@@ -3,6 +3,7 @@
 import shared_state { SharedState, Table, Tx, Visitor }
 import tasks
 import ./commands { Command }
+import ./creases
 import ./play { Message }
 import ./town { Town }
 
@@ -18,6 +19,9 @@ pub shared port Shared = SharedState<Lobby>
 // The town is frozen so that emptying an outbox, which is most changes, doesn't copy it. The
 // changes that do copy it are bounded by the number of connections.
 pub type Lobby { game: Frozen<Town>, outboxes: Table<Text, Outbox> = Table() }
+  // Only commands and time reach the folds, and not a player who comes, goes or is sent something.
+  claim every method except [obey, advance] { @game.folds == (old @game).folds }
+  claim every method except [obey, advance, join, leave] { identical(@game, old @game) }
 
 fn Lobby.visit_tables(edit self, edit visitor: Visitor) { @outboxes.visit(edit visitor) }
 
@@ -73,17 +77,28 @@ pub fn Lobby.leave(edit self, edit tx: Tx, name: Str) {
 }
 
 pub fn Lobby.obey(edit self, edit tx: Tx, name: Str, command: Command, now: MonotonicTime) {
+  claim @game.folds.is_up_to_date(now) and @game.folds.paper == (old @game).folds.forecast(now)
+  claim creases.springs_no_surprise((old @game).folds, @game.folds, now)
+  claim command is :fold(_) | :unfold or creases.keeps_forecast((old @game).folds, @game.folds, now)
+
   messages = @game.edit_value(game => play.obey(edit game, name, command, now))
   @send_all(edit tx, messages)
   if command is :quit { @outboxes.at_to_edit(name).is_last = true }
+}
+
+fn Lobby.advance(edit self, edit tx: Tx, now: MonotonicTime) {
+  claim @game.folds.is_up_to_date(now) and @game.folds.paper == (old @game).folds.forecast(now)
+  claim creases.keeps_forecast((old @game).folds, @game.folds, now)
+
+  messages = @game.edit_value(game => play.advance(edit game, now))
+  @send_all(edit tx, messages)
 }
 
 // Keeps the town moving between commands, until it's canceled.
 pub fn keep_time() {
   while tasks.sleep(tick) is :woke {
     tasks.isolated(() => shared_state.change(Shared, (state, tx) => {
-      messages = state.game.edit_value(game => play.advance(edit game, Clock.monotonic()))
-      state.send_all(edit tx, messages)
+      state.advance(edit tx, Clock.monotonic())
     })) catch why {
       Log.line("the town couldn't advance: {why}")
     }

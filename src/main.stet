@@ -8,6 +8,10 @@ import tasks
 import server/listener
 import ./lobby { Shared }
 import ./talk
+import ./town
+
+// The town is only made along with its lobby, so nothing in a game can swap it for a new one.
+claim never uses town.new except [lobby.new]
 
 data Options is cli.Cli {
   listen: net.Address,  // where players connect

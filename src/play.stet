@@ -14,19 +14,31 @@ import ./words
 pub type Message = reply(name: Text, text: Text) | news(Text)
 
 pub fn join(edit game: Town, name: Str, now: MonotonicTime) -> List<Message> {
+  claim game.folds == (old game).folds
+
   game.join(name, now)
   [:reply(name, "Welcome, {name}.\n{views.layer(game, name, now)}\n{help.introduction}")]
 }
 
 // Makes everything happen that's due by `now`.
 pub fn advance(edit game: Town, now: MonotonicTime) -> List<Message> {
+  claim game.folds.is_up_to_date(now) and game.folds.paper == (old game).folds.forecast(now)
+  claim creases.keeps_forecast((old game).folds, game.folds, now)
+
   move_paper(edit game, now) + move_couriers(edit game, now) + deliver(edit game)
 }
 
 fn move_paper(edit game: Town, now: MonotonicTime) -> List<Message> {
+  claim town.is_undisturbed(old game, game)
+  claim game.folds.is_up_to_date(now) and game.folds.paper == (old game).folds.forecast(now)
+  claim creases.keeps_forecast((old game).folds, game.folds, now)
+
   var messages = List<Message>()
   before = copy game.folds.paper
   while game.move_paper(now) is some(change) {
+    invariant town.is_undisturbed(old game, game)
+    invariant creases.keeps_forecast((old game).folds, game.folds, now)
+
     messages.push(:news(words.change(change, game.folds.paper)))
   }
 
@@ -47,6 +59,8 @@ fn move_paper(edit game: Town, now: MonotonicTime) -> List<Message> {
 }
 
 fn move_couriers(edit game: Town, now: MonotonicTime) -> List<Message> {
+  claim game.folds == (old game).folds
+
   var messages = List<Message>()
   for name in game.couriers.keys() {
     made = game.walk(name, now) else continue
@@ -64,6 +78,8 @@ fn move_couriers(edit game: Town, now: MonotonicTime) -> List<Message> {
 }
 
 fn deliver(edit game: Town) -> List<Message> {
+  claim game.folds == (old game).folds
+
   var messages = List<Message>()
   for number in game.mail.parcels.keys() {
     town.Delivery { courier, parcel } = game.deliver(number) else continue
@@ -78,6 +94,11 @@ fn deliver(edit game: Town) -> List<Message> {
 }
 
 pub fn obey(edit game: Town, name: Str, command: Command, now: MonotonicTime) -> List<Message> {
+  // No command changes how the sheet lies for five seconds, and only two change it at all.
+  claim game.folds.is_up_to_date(now) and game.folds.paper == (old game).folds.forecast(now)
+  claim creases.springs_no_surprise((old game).folds, game.folds, now)
+  claim command is :fold(_) | :unfold or creases.keeps_forecast((old game).folds, game.folds, now)
+
   earlier = advance(edit game, now)  // so that the command never meets a town that's out of date
   answers = carry_out(edit game, name, command, now) catch refusal {
     reason = match refusal {
@@ -93,6 +114,13 @@ pub fn obey(edit game: Town, name: Str, command: Command, now: MonotonicTime) ->
 }
 
 fn carry_out(edit game: Town, name: Str, command: Command, now: MonotonicTime) -> List<Message> {
+  claim creases.springs_no_surprise((old game).folds, game.folds, now)
+  claim if command is :fold(_) | :unfold {
+    town.is_undisturbed(old game, game)
+  } else {
+    game.folds == (old game).folds
+  }
+
   reply: Text = match command {
     :step(step) => {
       game.queue_step(name, step)

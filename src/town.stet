@@ -135,7 +135,7 @@ pub fn Town.deliver(edit self, number: Int) -> Delivery? {
 }
 
 // No courier or parcel has moved to another square, or changed in any other way.
-spec fn is_undisturbed(before: Town, after: Town) -> Bool {
+pub spec fn is_undisturbed(before: Town, after: Town) -> Bool {
   identical(after.couriers, before.couriers) and identical(after.mail, before.mail)
 }
 
