@@ -29,10 +29,13 @@ pub type Post { pub readonly parcels: Map<Int, Parcel>, next_number: Int, rng: r
   }
 
   // A number is never used again, so a delivered parcel can't come back.
-  claim every method {
-    @next_number >= old @next_number
-      and every number, _ in @parcels { (old @parcels).has(number) or number >= old @next_number }
+  claim every method { reuses_no_number(old self, self) }
+
+pub spec fn reuses_no_number(before: Post, after: Post) -> Bool {
+  after.next_number >= before.next_number and every number, _ in after.parcels {
+    before.parcels.has(number) or number >= before.next_number
   }
+}
 
 pub type Refusal = hands_full | nothing_here | empty_handed
 
@@ -73,7 +76,14 @@ pub spec fn differs_only_in(before: Post, after: Post, number: Int) -> Bool {
   }
 }
 
+// The parcel lies there, and the courier's hands are empty.
+pub spec fn Post.can_pick_up(self, name: Str, spot: Spot, number: Int) -> Bool {
+  @parcels.get(number)?.whereabouts == :lying(spot)
+    and every other, _ in @parcels { not @is_with(other, name) }
+}
+
 pub fn Post.pick_up(edit self, name: Str, spot: Spot, number: Int) fails Refusal {
+  claim succeeds == (old self).can_pick_up(name, spot, number)
   claim if fails {
     identical(self, old self)
   } else {

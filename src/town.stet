@@ -35,6 +35,24 @@ pub type Town {
     every number, _ in old @mail.parcels { @mail.parcels.has(number) }
   }
 
+  // Only leaving removes a courier.
+  claim every method except [leave] {
+    every name, _ in old @couriers { @couriers.has(name) }
+  }
+
+  // A parcel keeps its label, never comes back, and stays put unless it's picked up or put down.
+  claim every method {
+    every number, was in old @mail.parcels {
+      if @mail.parcels.get(number) is some(now) { now.to == was.to and now.pay == was.pay }
+    }
+  }
+  claim every method { post.reuses_no_number(old @mail, @mail) }
+  claim every method except [pick_up, put_down, leave] {
+    every number, was in old @mail.parcels {
+      if @mail.parcels.get(number) is some(now) { now.whereabouts == was.whereabouts }
+    }
+  }
+
 pub fn new(seed: Int) -> Town {
   claim result.folds == creases.new()
 
@@ -51,6 +69,7 @@ pub fn Town.spot_of(self, name: Str) -> Spot { @couriers[name].spot }
 // A newcomer starts on the side that has fewer couriers, at its quietest door.
 pub fn Town.join(edit self, name: Str, now: MonotonicTime) {
   require not @couriers.has(name)
+  claim @couriers.get(name)?.coins == 0
 
   start = Address.all.min_by(
     address => (
@@ -62,13 +81,30 @@ pub fn Town.join(edit self, name: Str, now: MonotonicTime) {
   @restock()
 }
 
+spec fn is_only_courier_changed(before: Town, after: Town, name: Str) -> Bool {
+  every other: Text {
+    other == name or after.couriers.get(other) == before.couriers.get(other)
+  }
+}
+
+// New parcels may have been posted too.
+spec fn is_only_parcel_changed(before: Town, after: Town, number: Int) -> Bool {
+  every other, was in before.mail.parcels {
+    other == number or after.mail.parcels.get(other) == was
+  }
+}
+
 // A courier who leaves puts their parcel down where they stood.
 pub fn Town.leave(edit self, name: Str) {
-  claim every number, _ in old @mail.parcels {
+  claim every number, was in old @mail.parcels {
     if (old @mail).is_with(number, name) {
       @mail.parcels[number].whereabouts == :lying((old self).spot_of(name))
+    } else {
+      @mail.parcels[number] == was
     }
   }
+
+  claim not @couriers.has(name) and is_only_courier_changed(old self, self, name)
 
   _ = @mail.put_down(name, @spot_of(name))
   _ = @couriers.swap_remove(name)
@@ -88,11 +124,7 @@ pub fn Town.walk(edit self, name: Str, now: MonotonicTime) -> Progress? {
   claim @spot_of(name) == (old self).spot_of(name)
     or routes.is_fair_move(@folds.paper, (old self).spot_of(name), @spot_of(name))
   claim couriers.follows_typed_step((old @couriers)[name], @couriers[name], @folds.paper, now)
-  claim every other: Text {
-    other == name or @couriers.get(other) == (old @couriers).get(other)
-  }
-
-  claim identical(@mail, old @mail)
+  claim is_only_courier_changed(old self, self, name) and identical(@mail, old @mail)
 
   @couriers[name].walk(@folds.paper, now)
 }
@@ -101,6 +133,19 @@ pub fn Town.parcel_of(self, name: Str) -> Parcel? { @mail.parcels[try @mail.carr
 
 // Picks up a parcel where the courier stands, which is the oldest there unless `wanted` says.
 pub fn Town.pick_up(edit self, name: Str, wanted: Int?) -> Int {
+  claim if wanted is some(number) {
+    succeeds == (old @mail).can_pick_up(name, @spot_of(name), number)
+  }
+
+  claim if fails {
+    identical(self, old self)
+  } else {
+    (wanted is none or wanted == result)
+      and (old @mail).can_pick_up(name, @spot_of(name), result)
+      and @mail.is_with(result, name)
+      and is_only_parcel_changed(old self, self, result)
+  }
+
   spot = @spot_of(name)
   if @mail.carried_by(name) is not none { fail post.Refusal.hands_full }
   number = wanted else @mail.lying_at(spot).first() else fail post.Refusal.nothing_here
@@ -110,6 +155,15 @@ pub fn Town.pick_up(edit self, name: Str, wanted: Int?) -> Int {
 }
 
 pub fn Town.put_down(edit self, name: Str) -> Int {
+  claim every number, _ in @mail.parcels { not @mail.is_with(number, name) }
+  claim if fails {
+    identical(self, old self)
+  } else {
+    (old @mail).is_with(result, name)
+      and @mail.parcels[result].whereabouts == :lying(@spot_of(name))
+      and is_only_parcel_changed(old self, self, result)
+  }
+
   @mail.put_down(name, @spot_of(name)) else fail post.Refusal.empty_handed
 }
 
@@ -117,6 +171,12 @@ pub data Delivery { courier: Text, parcel: Parcel }
 
 // Delivers a parcel if its courier has brought it to its door, and that isn't buried.
 pub fn Town.deliver(edit self, number: Int) -> Delivery? {
+  claim (result is not none)
+    == ((old @mail).parcels.get(number) is some(parcel)
+      and parcel.whereabouts is :carried(name)
+      and (old self).spot_of(name) == parcel.to.door()
+      and not routes.is_buried(@folds.paper, parcel.to))
+
   // The courier is paid what's on the label, for a parcel that's now gone for good.
   claim match result {
     some(Delivery { courier, parcel }) => (old @mail).is_with(number, courier)
@@ -124,6 +184,8 @@ pub fn Town.deliver(edit self, number: Int) -> Delivery? {
       and @spot_of(courier) == parcel.to.door()
       and @couriers[courier].coins == (old @couriers)[courier].coins + parcel.pay
       and not @mail.parcels.has(number)
+      and is_only_courier_changed(old self, self, courier)
+      and is_only_parcel_changed(old self, self, number)
     none => identical(@couriers, old @couriers) and identical(@mail, old @mail)
   }
 
