@@ -123,6 +123,46 @@ test "a typing mistake is forgiven, but an endless line isn't" {
   })
 }
 
+test "a line can have 256 bytes, and no more" {
+  ending = each("\n", "\r\n")
+  with_server(() => {
+    join(["ann"])
+    expect write("ann", "who".pad_end(256) + ending) == "ann: 0 coins, at A1 front\n"
+    for connection in ["ann", "nameless"] {
+      reply = write_bytes(connection, "bob".pad_end(257) + ending, 1s)
+      expect reply.bytes().ends_with("That line is too long. Goodbye.\n") and reply.is_closed()
+    }
+  })
+}
+
+test "a player can be quiet for 30 minutes, counted from what they last typed and not from news" {
+  with_server(() => {
+    join(["ann", "bob"])
+    wait(1m)
+    _ = send("bob", "fold h")
+    wait(28m + 55s)
+    reply = write_bytes("ann", "", 200ms)
+    expect reply.bytes().ends_with("the sheet lies flat.\n") and not reply.is_closed()
+
+    wait(5s)
+    goodbye = write_bytes("ann", "", 200ms)
+    expect goodbye.bytes() == "You have been quiet for too long. Goodbye.\n" and goodbye.is_closed()
+    wait(5s)
+    expect send("bob", "who").ends_with("* ann leaves town.\nbob: 0 coins, at E7 back\n")
+  })
+}
+
+test "a visitor has a minute to give a name" {
+  with_server(() => {
+    for connection in ["slow", "silent"] { expect receive(connection) == greeting }
+    wait(58s)
+    expect send("slow", "ann").starts_with("Welcome, ann.")
+    wait(2s)
+    reply = write_bytes("silent", "", 200ms)
+    expect reply.bytes() == "You have been quiet for too long. Goodbye.\n" and reply.is_closed()
+  })
+}
+
 test "a web page that posts to the port can't play" {
   with_server(() => {
     reply = write_bytes("browser", "POST / HTTP/1.1\r\nHost: town\r\n\r\nann\n", 1s)
