@@ -49,6 +49,42 @@ test "a courier keeps walking while the player says nothing" {
   })
 }
 
+// The players hear nothing until `time`, and have all heard `news` a tenth of a second after it.
+fn expect_news_at(time: MonotonicTime, names: [Str], news: Str) {
+  wait(time - 10ms - Clock.monotonic())
+  for name in names { expect write_bytes(name, "", 1ms).bytes() == "" }
+  wait(time + 100ms - Clock.monotonic())
+  for name in names {
+    expect write_bytes(name, "", 1ms).bytes().starts_with("* {news}")
+  }
+}
+
+test "players who say nothing hear each warning, and the sheet moves five seconds after it" {
+  with_server(() => {
+    join(["ann", "bob"])
+    called = Clock.monotonic()
+    _ = send("ann", "fold h")
+    expect receive("bob") == "* ann calls a fold along H|I. It lands in 5 seconds.\n"
+    expect_news_at(called + 5s, ["ann", "bob"], "The sheet folds along H|I.")
+    expect_news_at(called + 90s, ["ann", "bob"], "The crease at H|I is slackening")
+    expect_news_at(called + 95s, ["ann", "bob"], "The crease at H|I opens")
+  })
+}
+
+test "a fold lands though its caller has left, a newcomer is warned, and the crease outlasts both" {
+  with_server(() => {
+    join(["ann"])
+    _ = write("ann", "fold h\nquit\n")
+    wait(2s)
+    expect send("bob", "bob").contains("A fold along H|I lands in 3 seconds.")
+    wait(3s)
+    expect receive("bob").starts_with("* The sheet folds along H|I.\n")
+    close("bob")
+    wait(10s)
+    expect send("cy", "cy").contains("The crease at H|I opens in 80 seconds.")
+  })
+}
+
 test "of players who ask for one name at once, exactly one gets it" {
   with_server(() => {
     replies = simulate(only: [], () => tasks.map_index(3, i => send("client-{i}", "ann")))
