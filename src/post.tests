@@ -19,6 +19,34 @@ test "each door gets a parcel for some other address" (seed: Int) {
   }
 }
 
+test "a parcel pays for the flat walk, and one in four pays 50 for the other side" {
+  var post = new(1), for_other_side = 0
+  for _ in 0..100 {
+    post.parcels.clear()
+    post.restock(12)
+    for from in Address.all {
+      parcel = post.parcels[post.lying_at(from.door())[0]]
+      if parcel.to.side != from.side {
+        for_other_side += 1
+        expect parcel.pay == 50
+      } else {
+        expect parcel.pay == routes.find(sheet.flat(), from.door(), parcel.to.door())?.size
+      }
+    }
+  }
+
+  expect 270 <= for_other_side <= 330  // of 1,200
+}
+
+test "the oldest parcel at a spot is listed first, though a delivery has reordered them" {
+  var post = with_one_parcel()
+  post.restock(100)
+  for number in [2, 12] { post.parcels[number].whereabouts = :lying(front("B1")) }
+  post.pick_up("ann", front("A1"), 1)
+  expect post.deliver(1, front("P1"), sheet.flat()) is not none
+  expect post.lying_at(front("B1")) == [2, 12]
+}
+
 test "moving parcels away from their doors can't fill the town" {
   var post = new(0)
   for _ in 0..20 {

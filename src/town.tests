@@ -27,6 +27,10 @@ fn Town.census(self) -> List<(Text, Spot)> {
   )
 }
 
+fn Town.empty_doors(self) -> List<Address> {
+  Address.all.filter(address => @mail.lying_at(address.door()).is_empty())
+}
+
 // A town, and an account of its parcels that's kept apart from it.
 type Trial {
   game: Town,
@@ -85,6 +89,8 @@ test "whatever couriers do, folds move nothing and every parcel is accounted for
     for name, courier in trial.game.couriers {
       expect courier.coins == (trial.owed.get(name) else 0)
     }
+
+    expect trial.game.empty_doors() == [] or in_town.size >= 12 + trial.game.couriers.size
   }
 }
 
@@ -97,4 +103,43 @@ test "a courier who leaves puts their parcel down, and the door has another mean
   _ = game.walk("ann", after(0s))
   game.leave("ann")
   expect game.mail.lying_at(helpers.front("B1")) == [number]
+}
+
+// Ann walks to `goal`, however long that takes.
+fn Trial.walk_ann_to(edit self, goal: Spot) {
+  _ = @game.head_for("ann", goal)
+  while not @game.couriers["ann"].is_still() { @pass_a_second() }
+}
+
+test "a door stays empty while the town is full of parcels, until a delivery or a newcomer" {
+  var trial = Trial { game: new(1) }
+  trial.game.join("ann", after(0s))
+  for _ in 0..2 {
+    _ = trial.game.pick_up("ann", none)
+    trial.walk_ann_to(helpers.front("B1"))
+    _ = trial.game.put_down("ann")
+    trial.walk_ann_to(helpers.front("A1"))
+  }
+
+  expect trial.game.mail.parcels.size == 13 and trial.game.empty_doors() == [:bakery]
+
+  if each(true, false) {
+    trial.game.join("bob", after(trial.elapsed))
+    expect trial.game.mail.parcels.size == 14
+  } else {
+    trial.walk_ann_to(helpers.front("B1"))
+    expect trial.game.pick_up("ann", none) == 1  // It's the older of the two there.
+    trial.walk_ann_to(Address.mill.door())
+    expect trial.delivered.has(1) and trial.game.mail.parcels.size == 13
+  }
+
+  expect trial.game.empty_doors() == []
+}
+
+test "newcomers fill every door before any is shared" {
+  var game = new(1)
+  for i in 0..12 { game.join("courier{i}", after(0s)) }
+  expect Address.all.all(
+    address => game.couriers.any((_, courier) => courier.spot == address.door())
+  )
 }
