@@ -59,6 +59,7 @@ fn move_paper(edit game: Town, now: MonotonicTime) -> List<Message> {
 }
 
 fn move_couriers(edit game: Town, now: MonotonicTime) -> List<Message> {
+  proved require game.folds.is_up_to_date(now)  // Nobody crosses by a crease that's due to open.
   claim game.folds == (old game).folds
 
   var messages = List<Message>()
@@ -114,6 +115,7 @@ pub fn obey(edit game: Town, name: Str, command: Command, now: MonotonicTime) ->
 }
 
 fn carry_out(edit game: Town, name: Str, command: Command, now: MonotonicTime) -> List<Message> {
+  proved require game.folds.is_up_to_date(now)
   claim creases.springs_no_surprise((old game).folds, game.folds, now)
   claim if command is :fold(_) | :unfold {
     town.is_undisturbed(old game, game)

@@ -100,6 +100,34 @@ test "a courier who has crossed stays there when the crease relaxes" {
   ]
 }
 
+test "a step that's due just as its crease opens finds no crossing" {
+  var session = session_of(["ann"])
+  _ = session.send("ann", "fold h")
+  session.wait(94)
+  for line in ["cross", "cross"] { _ = session.send("ann", line) }
+  session.wait(1)
+  expect session.read_lines("ann")
+    == ["* The crease at H|I opens, and the sheet lies flat.", "No street touches yours at P1."]
+}
+
+test "a command meets the sheet as it lies by then, even if no tick has come since" {
+  var session = session_of(["ann"])
+  _ = session.send("ann", "fold h")
+  session.elapsed += 5s
+  expect session.send("ann", "fold 5").last()
+    == "* ann calls a fold along 5|6. It lands in 5 seconds."
+}
+
+test "a fold closes over the caller's head even when an earlier one has turned them over" {
+  var session = session_of(["ann"])
+  _ = session.send("ann", "fold d away")
+  session.wait(5)
+  (line, facing) = each(("fold 5", some(helpers.front("A10"))), ("fold 5 away", none))
+  _ = session.send("ann", line)
+  session.wait(5)
+  expect session.game.folds.paper.against(helpers.front("A1")) == facing
+}
+
 test "a fold closes on the caller's own side, unless it's away from them" {
   var session = session_of(["ann", "bob"])
   (caller, line, closed_side) = each(
@@ -119,8 +147,9 @@ test "anyone can open a crease early, after a warning" {
   expect session.send("bob", "unfold") == ["The sheet is flat already."]
   _ = session.send("ann", "fold h")
   session.wait(25)
-  expect session.send("bob", "unfold").last()
-    == "* bob tugs at the crease at H|I. It opens in 5 seconds."
+  warning = "* bob tugs at the crease at H|I. It opens in 5 seconds."
+  expect session.send("bob", "unfold").last() == warning
+  expect session.read_lines("ann").last() == warning
   session.wait(5)
   expect session.read_lines("bob") == ["* The crease at H|I opens, and the sheet lies flat."]
 }
@@ -186,6 +215,16 @@ test "one player's shortcut buries another's destination, until the crease relax
     "Your destination, the mill, is open again.",
     "* ann delivers a parcel to the mill, for 37 coins.",
   ]
+}
+
+test "a destination that's buried already isn't warned of again, and stays so under a last crease" {
+  var session = session_of(["ann"])
+  for line in ["take", "fold l"] { _ = session.send("ann", line) }
+  session.wait(5)
+  expect session.send("ann", "look").has("Your destination, the mill, is buried.")
+  expect session.send("ann", "fold 9") == ["* ann calls a fold along 9|10. It lands in 5 seconds."]
+  session.wait(65)
+  expect session.read_lines("ann").last() == "* The crease at 9|10 opens."
 }
 
 test "trying a fold shows what it would do, and changes nothing" {

@@ -110,11 +110,24 @@ pub fn Town.leave(edit self, name: Str) {
   _ = @couriers.swap_remove(name)
 }
 
-pub fn Town.queue_step(edit self, name: Str, step: Step) { @couriers[name].queue(step) }
+pub fn Town.queue_step(edit self, name: Str, step: Step) {
+  claim is_only_courier_changed(old self, self, name)
+  claim if succeeds {
+    @couriers[name].typed_steps() == (old @couriers)[name].typed_steps() + [step]
+  }
 
-pub fn Town.stop(edit self, name: Str) { @couriers[name].stop() }
+  @couriers[name].queue(step)
+}
+
+pub fn Town.stop(edit self, name: Str) {
+  claim is_only_courier_changed(old self, self, name) and @couriers[name].is_still()
+
+  @couriers[name].stop()
+}
 
 pub fn Town.head_for(edit self, name: Str, goal: Spot) -> Size {
+  claim is_only_courier_changed(old self, self, name)
+
   @couriers[name].head_for(@folds.paper, goal)
 }
 
