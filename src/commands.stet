@@ -85,6 +85,11 @@ fn parse_target(word: Str) -> Target? {
 expect parse_name(" Ann2 ") == "ann2"
 expect parse_name(each("", "ann lee", "ann:", "\x1b[2J", "seventeenletterss")) is none
 expect parse(" WHO ") == :who
+expect parse(each("n", "north")) == :step(:north)
+expect parse(each("e", "east")) == :step(:east)
+expect parse(each("s", "south")) == :step(:south)
+expect parse(each("w", "west")) == :step(:west)
+expect parse(each("x", "cross")) == :step(:cross)
 expect parse(each("go mill", "go M")) == :go(:address(:mill))
 expect parse("go m1") == :go(:square(Square { column: 12, row: 0 }, none))
 expect parse("go m1 back") == :go(:square(Square { column: 12, row: 0 }, :back))

@@ -65,6 +65,18 @@ test "a courier can be stopped on the way" {
   expect session.read_lines("ann") == []
 }
 
+test "a square with no side is on the courier's own" {
+  var session = session_of(["ann", "bob"])
+  expect session.send("bob", "go g7")[0] == "You set out for G7 on the back: 2 steps."
+}
+
+test "each of the three views has its command" {
+  var session = session_of(["ann"])
+  expect session.send("ann", each("look", "l", "layer"))[0] == "   YOUR LAYER"
+  expect session.send("ann", "stack")[0] == "The stack here has 1 layer. From the top:"
+  expect session.send("ann", each("sheet", "map"))[0].words().list() == ["FRONT", "BACK"]
+}
+
 test "nobody gets through the paper, or across a fold that isn't there" {
   var session = session_of(["ann"])
   expect session.send("ann", "cross") == ["No street touches yours at A1."]

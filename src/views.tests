@@ -59,6 +59,17 @@ test "the flattened sheet shows both sides, and every crease that a fold has mad
     == ["The crease at D|E opens in 85 seconds.", "The crease at B|C opens in 60 seconds."]
 }
 
+test "the flattened sheet shows a crease between rows, and marks a buried door" {
+  lines = flattened(town_folded_over(["2"]), "bob", after(5s)).lines()
+  expect lines.filter(row => row.starts_with("   ---")) == [lines[4]]
+  expect lines[2].contains("!M") and not lines[2].contains("!B")
+}
+
+test "a stack shows no crossing where a street lies against a roof or water" {
+  drawn = stack(town_folded_over([each("B", "D")]), "ann")
+  expect drawn.contains("front: the bakery (buried), with YOU") and not drawn.contains("touch")
+}
+
 test "every view can be drawn, whatever the folds" (folds: List<(Line, sheet.Way)>) {
   var game = town_folded_over([])
   for i, (along, way) in folds.first_items(6) {
