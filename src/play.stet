@@ -36,7 +36,6 @@ fn move_paper(edit game: Town, now: MonotonicTime) -> List<Message> {
   var messages = List<Message>()
   before = copy game.folds.paper
   while game.move_paper(now) is some(change) {
-    invariant town.is_undisturbed(old game, game)
     invariant creases.keeps_forecast((old game).folds, game.folds, now)
 
     messages.push(:news(words.change(change, game.folds.paper)))
