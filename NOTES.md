@@ -3,7 +3,7 @@
 ## Open questions
 - **Is walking round a crease "crossing between layers"?** Taken as no. The street is unbroken there, so a courier follows it round the bend, onto the next square of the same side. Every other change of layer needs two streets that lie face to face.
 - **What buries a destination?** Taken as roofs or water lying against its door. A door with a street against it stays open, or every shortcut would bury the place that it leads to.
-- **What if the server is held up past a warning?** Taken as: the sheet keeps to its times. The town is brought up to date ten times a second, so a landing, or the warning that a crease will open, is normally at most a tenth of a second late. A longer delay shortens that warning, or a new crease's 15 seconds, and one of over five seconds can skip the warning. Holding the crease back instead would let it outlast its 90 seconds.
+- **What if the server is held up past a warning?** Taken as: the sheet keeps to its times. The town is brought up to date ten times a second, so a landing, or the warning that a crease will open, is normally at most a tenth of a second late. Any delay comes out of that warning, or out of a new crease's 15 seconds, and one of over five seconds can skip the warning. Holding the crease back instead would let it outlast its 90 seconds.
 - **Should anything outlast the server, or a connection?** Taken as no. There are no accounts, and nothing is saved.
 
 ## What must always hold
@@ -18,7 +18,7 @@
 ## Other rules that a player would notice
 
 ### Folds
-- A line is named by the printed grid, and a fold goes through every layer wherever that line now lies. The smaller part moves. A line along the edge of the folded sheet is refused. Any other can be folded, even if it's a crease already or the paper's own edge.
+- A line is named by the printed grid, and a fold goes through every layer wherever that line now lies. The smaller part moves, or on a tie, the part to the table's west or north. A line along the edge of the folded sheet is refused. Any other can be folded, even if it's a crease already or the paper's own edge.
 - One fold can be waiting at a time. During its warning, other folds and unfolds are refused. It lands even if its caller has left.
 - The first crease holds for 90 seconds, one folded through it for 60, and any further one for 30. None outlasts a crease beneath it, so they open last first.
 - Everyone is warned five seconds before a crease opens.
