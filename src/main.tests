@@ -149,6 +149,21 @@ test "a player who stops reading is cut off, and holds nobody up" {
   })
 }
 
+test "a visitor who keeps coming and going can't crowd out a warning, or get a player cut off" {
+  with_server(() => {
+    join(["ann"])
+    for i in 0..2500 {
+      expect write_bytes("visitor-{i}", "sixteenletterman\nquit\n", 1s).is_closed()
+      close("visitor-{i}")
+    }
+
+    _ = write("bob", "bob\nfold h\n")
+    reply = write_bytes("ann", "", 1s)
+    expect not reply.is_closed()
+    expect reply.bytes().ends_with("* bob calls a fold along H|I. It lands in 5 seconds.\n")
+  })
+}
+
 test "a typing mistake is forgiven, but an endless line isn't" {
   with_server(() => {
     join(["ann"])
