@@ -14,6 +14,7 @@
 5. No fold catches me without its warning.
 6. My destination is never buried for good: every crease relaxes.
 7. No parcel is lost, copied or paid for twice.
+8. Nobody else can flood me with news, and so hide a warning or get me disconnected.
 
 ## Other rules that a player would notice
 
@@ -40,4 +41,5 @@
 
 ### Connections
 - The town holds 256 connections.
+- Arrivals and departures are announced up to 256 at once, and then two a second. The rest go unannounced, though `who` is always right. No other news is ever dropped.
 - A player is disconnected after 30 minutes without typing (one minute before giving a name), for a line of over 256 bytes, or for not reading what they're sent.

@@ -1,5 +1,6 @@
 // The state that all connections share. Each player has an outbox, and only that player's own task
 // writes it to the socket, so replies and news stay in order and a slow client delays nobody else.
+import rate_limit { Bucket, BucketLimit }
 import shared_state { SharedState, Table, Tx, Visitor }
 import tasks
 import ./commands { Command }
@@ -11,6 +12,9 @@ const max_outbox_size = 64 << 10  // A client that falls further behind than thi
 const tick = 100ms
 const output_added = tasks.Notify.new()
 
+// How often arrivals and departures are announced. A whole town can arrive at once.
+const gossip_limit = BucketLimit { n: 2, per: 1s, burst: 256 }
+
 // What a player has yet to be sent. If `is_last` is set, the connection ends after that.
 pub data Outbox { text: Text = "", is_last: Bool = false }
 
@@ -18,7 +22,11 @@ pub shared port Shared = SharedState<Lobby>
 
 // The town is frozen so that emptying an outbox, which is most changes, doesn't copy it. The
 // changes that do copy it are bounded by the number of connections.
-pub type Lobby { game: Frozen<Town>, outboxes: Table<Text, Outbox> = Table() }
+pub type Lobby {
+  game: Frozen<Town>,
+  outboxes: Table<Text, Outbox> = Table(),
+  gossip_allowance: Bucket = Bucket.full(gossip_limit, MonotonicTime.distant_past()),
+}
   // Only commands and time reach the folds, and not a player who comes, goes or is sent something.
   claim every method except [obey, advance] { @game.folds == (old @game).folds }
   claim every method except [obey, advance, join, leave] { identical(@game, old @game) }
@@ -51,6 +59,12 @@ fn Lobby.announce(edit self, edit tx: Tx, news: Str) {
   for name in @outboxes.keys() { @tell(edit tx, name, "* {news}") }
 }
 
+// The game's rules set the pace of all other news, but anyone can come and go as fast as they like.
+// So news of that is dropped before it can crowd out a warning.
+fn Lobby.gossip(edit self, edit tx: Tx, news: Str, now: MonotonicTime) {
+  if @gossip_allowance.try_take(gossip_limit, now) is :allowed { @announce(edit tx, news) }
+}
+
 fn Lobby.send_all(edit self, edit tx: Tx, messages: [Message]) {
   for message in messages {
     match message {
@@ -63,17 +77,17 @@ fn Lobby.send_all(edit self, edit tx: Tx, messages: [Message]) {
 // Returns false if the name is taken.
 pub fn Lobby.join(edit self, edit tx: Tx, name: Str, now: MonotonicTime) -> Bool {
   if @outboxes.has(name) { return false }
-  @announce(edit tx, "{name} comes to town.")
+  @gossip(edit tx, "{name} comes to town.", now)
   @outboxes.put(name, Outbox {})
   messages = @game.edit_value(game => play.join(edit game, name, now))
   @send_all(edit tx, messages)
   true
 }
 
-pub fn Lobby.leave(edit self, edit tx: Tx, name: Str) {
+pub fn Lobby.leave(edit self, edit tx: Tx, name: Str, now: MonotonicTime) {
   @game.edit_value(game => game.leave(name))
   @outboxes.remove(name)
-  @announce(edit tx, "{name} leaves town.")
+  @gossip(edit tx, "{name} leaves town.", now)
 }
 
 pub fn Lobby.obey(edit self, edit tx: Tx, name: Str, command: Command, now: MonotonicTime) {

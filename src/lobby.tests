@@ -8,10 +8,17 @@ type Action = leave(Name) | command(Name, Command) | wait(ms: u8)
 // A lobby with a clock. Ann only listens, while the others act.
 type Crowd { state: Lobby, elapsed: Duration = 0s }
 
+fn Crowd.new(edit tx: Tx) -> Crowd {
+  var state = Lobby { game: Frozen.of(town.new(1)) }
+  expect state.join(edit tx, "ann", after(0s))
+  _ = state.take_outbox("ann")
+  Crowd { state }
+}
+
 fn Crowd.act(edit self, edit tx: Tx, action: Action) {
   now = after(@elapsed)
   match action {
-    :leave(who) => if @state.outboxes.has(who.name) { @state.leave(edit tx, who.name) }
+    :leave(who) => if @state.outboxes.has(who.name) { @state.leave(edit tx, who.name, now) }
     :command(who, command) => {
       _ = @state.join(edit tx, who.name, now)
       @state.obey(edit tx, who.name, command, now)
@@ -24,15 +31,26 @@ fn Crowd.act(edit self, edit tx: Tx, action: Action) {
   }
 }
 
-test "whatever others keep doing, a listener is sent at most 300 lines and then five a second" (
+test "whatever two others keep doing, a listener is sent at most 300 lines, then five a second" (
   actions: List<Action>,
 ) {
-  var crowd = Crowd { state: Lobby { game: Frozen.of(town.new(1)) } }, tx = Tx.for_test()
-  expect crowd.state.join(edit tx, "ann", after(0s))
-  _ = crowd.state.take_outbox("ann")
+  var tx = Tx.for_test(), crowd = Crowd(edit tx)
   for _ in 0..200 {
     for action in actions.first_items(4) { crowd.act(edit tx, action) }
   }
 
   expect crowd.state.take_outbox("ann").text.count("\n") <= 300 + 5 * crowd.elapsed.seconds()
+}
+
+test "a whole town's arrival is announced, and after that two comings or goings a second" {
+  var tx = Tx.for_test(), state = Crowd(edit tx).state
+  for i in 1..256 { expect state.join(edit tx, "p{i}", after(0s)) }
+  expect state.take_outbox("ann").text.count("comes to town") == 255
+
+  for i in 1..=3 { state.leave(edit tx, "p{i}", after(1s)) }
+  expect state.take_outbox("ann").text == "* p1 leaves town.\n* p2 leaves town.\n"
+
+  // Those who go unannounced are still let in and out.
+  expect state.join(edit tx, "p3", after(1s)) and not state.has_output("ann")
+  expect state.take_outbox("p3").text.starts_with("Welcome, p3.")
 }

@@ -22,7 +22,7 @@ pub const options: listener.Options = listener.Options {
 unique type Player { name: Text } cleanup leave(name)
 
 fn leave(name: Str) {
-  shared_state.change(Shared, (state, tx) => state.leave(edit tx, name))
+  shared_state.change(Shared, (state, tx) => state.leave(edit tx, name, Clock.monotonic()))
 }
 
 pub fn handle_connection(edit connection: listener.Connection) {
