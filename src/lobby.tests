@@ -54,3 +54,14 @@ test "a whole town's arrival is announced, and after that two comings or goings 
   expect state.join(edit tx, "p3", after(1s)) and not state.has_output("ann")
   expect state.take_outbox("p3").text.starts_with("Welcome, p3.")
 }
+
+test "a newcomer sees the sheet as it lies by then, even if no tick has come since" {
+  var tx = Tx.for_test(), crowd = Crowd(edit tx)
+  fold = commands.Fold { line: helpers.line("H"), is_away: false }
+  crowd.act(edit tx, :command(:bob, :fold(fold)))
+  expect crowd.state.join(edit tx, "cy", after(8s))
+  welcome = crowd.state.take_outbox("cy").text
+  expect welcome.lines().filter(line => line.contains("H|I"))
+    == ["The crease at H|I opens in 87 seconds."]
+  expect crowd.state.take_outbox("ann").text.contains("* The sheet folds along H|I.")
+}

@@ -82,3 +82,5 @@ pub table parcel_refusal(refusal: post.Refusal) -> Str {
   :nothing_here => "There's no such parcel here. Type jobs to find one."
   :empty_handed => "You have no parcel. Type jobs to find one."
 }
+
+expect until(MonotonicTime.distant_past() + 400us, MonotonicTime.distant_past()) == "1 second"
