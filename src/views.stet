@@ -77,6 +77,8 @@ fn side_by_side(left: [Text], right: [Text]) -> List<Text> {
 }
 
 fn crease_lines(game: Town, now: MonotonicTime) -> List<Text> {
+  proved require game.folds.is_up_to_date(now)
+
   var lines = game.folds.creases.map(
     crease => "The crease at {crease.line} opens in {words.until(crease.relaxes_at, now)}."
   )
@@ -89,6 +91,8 @@ fn crease_lines(game: Town, now: MonotonicTime) -> List<Text> {
 
 // The courier's own layer, and beside it, square for square, whatever lies against it.
 pub fn layer(game: Town, viewer: Str, now: MonotonicTime) -> Text {
+  proved require game.folds.is_up_to_date(now)
+
   scene = Scene { game, paper: game.folds.paper, viewer }
   here = scene.here()
   squares = scene.paper.layer(here.square)
@@ -159,6 +163,8 @@ fn Scene.face(self, spot: Spot) -> Text {
 
 // Both sides of the whole sheet, laid out flat, with its creases.
 pub fn flattened(game: Town, viewer: Str, now: MonotonicTime) -> Text {
+  proved require game.folds.is_up_to_date(now)
+
   scene = Scene { game, paper: game.folds.paper, viewer }
   (scene.both_sides() + crease_lines(game, now)).join("\n")
 }
