@@ -27,8 +27,8 @@ pub type Lobby {
   outboxes: Table<Text, Outbox> = Table(),
   gossip_allowance: Bucket = Bucket.full(gossip_limit, MonotonicTime.distant_past()),
 }
-  // Only commands and time reach the folds, and not a player who comes, goes or is sent something.
-  claim every method except [obey, advance] { @game.folds == (old @game).folds }
+  // A player who leaves or is sent something doesn't reach the folds.
+  claim every method except [obey, advance, join] { @game.folds == (old @game).folds }
   claim every method except [obey, advance, join, leave] { identical(@game, old @game) }
 
 fn Lobby.visit_tables(edit self, edit visitor: Visitor) { @outboxes.visit(edit visitor) }
@@ -76,6 +76,10 @@ fn Lobby.send_all(edit self, edit tx: Tx, messages: [Message]) {
 
 // Returns false if the name is taken.
 pub fn Lobby.join(edit self, edit tx: Tx, name: Str, now: MonotonicTime) -> Bool {
+  claim @game.folds.is_up_to_date(now) and @game.folds.paper == (old @game).folds.forecast(now)
+  claim creases.keeps_forecast((old @game).folds, @game.folds, now)
+
+  @advance(edit tx, now)  // so that the newcomer is shown the town as it is
   if @outboxes.has(name) { return false }
   @gossip(edit tx, "{name} comes to town.", now)
   @outboxes.put(name, Outbox {})

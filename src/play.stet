@@ -14,6 +14,7 @@ import ./words
 pub type Message = reply(name: Text, text: Text) | news(Text)
 
 pub fn join(edit game: Town, name: Str, now: MonotonicTime) -> List<Message> {
+  proved require game.folds.is_up_to_date(now)
   claim game.folds == (old game).folds
 
   game.join(name, now)

@@ -41,7 +41,7 @@ pub table walking_refusal(refusal: couriers.Refusal) -> Str {
 
 // The time that's left, rounded up.
 pub fn until(deadline: MonotonicTime, now: MonotonicTime) -> Text {
-  (deadline - now).ms().ceil_div(1000).with_noun("second", "seconds")
+  (deadline - now).micros().ceil_div(1_000_000).with_noun("second", "seconds")
 }
 
 pub fn change(made: Change, paper: Sheet) -> Text {
