@@ -229,6 +229,16 @@ test "one player's shortcut buries another's destination, until the crease relax
   ]
 }
 
+test "a courier whose door opens just as their next step is due delivers before they go" {
+  var session = session_of(["ann"])
+  for line in ["take", "fold l", "go"] { _ = session.send("ann", line) }
+  session.wait(93)
+  for line in ["w", "e", "w"] { _ = session.send("ann", line) }
+  session.wait(2)
+  expect session.read_lines("ann").has("Your destination, the mill, is open again.")
+  expect session.send("ann", "who") == ["ann: 37 coins, at O1 front"]
+}
+
 test "a destination that's buried already isn't warned of again, and stays so under a last crease" {
   var session = session_of(["ann"])
   for line in ["take", "fold l"] { _ = session.send("ann", line) }
