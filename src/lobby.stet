@@ -98,6 +98,7 @@ pub fn Lobby.obey(edit self, edit tx: Tx, name: Str, command: Command, now: Mono
   claim @game.folds.is_up_to_date(now) and @game.folds.paper == (old @game).folds.forecast(now)
   claim creases.springs_no_surprise((old @game).folds, @game.folds, now)
   claim command is :fold(_) | :unfold or creases.keeps_forecast((old @game).folds, @game.folds, now)
+  claim @game.has_nothing_due()
 
   messages = @game.edit_value(game => play.obey(edit game, name, command, now))
   @send_all(edit tx, messages)
@@ -107,6 +108,7 @@ pub fn Lobby.obey(edit self, edit tx: Tx, name: Str, command: Command, now: Mono
 fn Lobby.advance(edit self, edit tx: Tx, now: MonotonicTime) {
   claim @game.folds.is_up_to_date(now) and @game.folds.paper == (old @game).folds.forecast(now)
   claim creases.keeps_forecast((old @game).folds, @game.folds, now)
+  claim @game.has_nothing_due()
 
   messages = @game.edit_value(game => play.advance(edit game, now))
   @send_all(edit tx, messages)

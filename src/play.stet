@@ -25,6 +25,7 @@ pub fn join(edit game: Town, name: Str, now: MonotonicTime) -> List<Message> {
 pub fn advance(edit game: Town, now: MonotonicTime) -> List<Message> {
   claim game.folds.is_up_to_date(now) and game.folds.paper == (old game).folds.forecast(now)
   claim creases.keeps_forecast((old game).folds, game.folds, now)
+  claim game.has_nothing_due()
 
   move_paper(edit game, now) + move_couriers(edit game, now) + deliver(edit game)
 }
@@ -60,6 +61,7 @@ fn move_paper(edit game: Town, now: MonotonicTime) -> List<Message> {
 
 fn move_couriers(edit game: Town, now: MonotonicTime) -> List<Message> {
   proved require game.folds.is_up_to_date(now)  // Nobody crosses by a crease that's due to open.
+  proved require game.has_nothing_due()         // Nobody walks away from a delivery.
   claim game.folds == (old game).folds
 
   var messages = List<Message>()
@@ -79,10 +81,15 @@ fn move_couriers(edit game: Town, now: MonotonicTime) -> List<Message> {
 }
 
 fn deliver(edit game: Town) -> List<Message> {
-  claim game.folds == (old game).folds
+  claim game.folds == (old game).folds and game.has_nothing_due()
 
   var messages = List<Message>()
-  for number in game.mail.parcels.keys() {
+  numbers = game.mail.parcels.keys()
+  for done, number in numbers {
+    invariant every due: Int {
+      if game.is_due(due) { numbers[done..].has(due) }
+    }
+
     town.Delivery { courier, parcel } = game.deliver(number) else continue
     messages.push(
       :news("{courier} delivers a parcel to the {parcel.to}, for {words.coins(parcel.pay)}.")
@@ -99,6 +106,7 @@ pub fn obey(edit game: Town, name: Str, command: Command, now: MonotonicTime) ->
   claim game.folds.is_up_to_date(now) and game.folds.paper == (old game).folds.forecast(now)
   claim creases.springs_no_surprise((old game).folds, game.folds, now)
   claim command is :fold(_) | :unfold or creases.keeps_forecast((old game).folds, game.folds, now)
+  claim game.has_nothing_due()
 
   earlier = advance(edit game, now)  // so that the command never meets a town that's out of date
   answers = carry_out(edit game, name, command, now) catch refusal {

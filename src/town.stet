@@ -182,13 +182,24 @@ pub fn Town.put_down(edit self, name: Str) -> Int {
 
 pub data Delivery { courier: Text, parcel: Parcel }
 
-// Delivers a parcel if its courier has brought it to its door, and that isn't buried.
+// The parcel's courier has brought it to its door, and that isn't buried.
+pub spec fn Town.is_due(self, number: Int) -> Bool {
+  @mail.parcels.get(number) is some(parcel)
+    and parcel.whereabouts is :carried(name)
+    and @couriers.get(name)?.spot == parcel.to.door()
+    and not routes.is_buried(@folds.paper, parcel.to)
+}
+
+pub spec fn Town.has_nothing_due(self) -> Bool {
+  every number, _ in @mail.parcels { not @is_due(number) }
+}
+
+// Delivers a parcel if it's due.
 pub fn Town.deliver(edit self, number: Int) -> Delivery? {
-  claim (result is not none)
-    == ((old @mail).parcels.get(number) is some(parcel)
-      and parcel.whereabouts is :carried(name)
-      and (old self).spot_of(name) == parcel.to.door()
-      and not routes.is_buried(@folds.paper, parcel.to))
+  claim (result is not none) == (old self).is_due(number)
+  claim every other: Int {
+    @is_due(other) == (other != number and (old self).is_due(other))
+  }
 
   // The courier is paid what's on the label, for a parcel that's now gone for good.
   claim match result {
