@@ -27,7 +27,11 @@ pub fn advance(edit game: Town, now: MonotonicTime) -> List<Message> {
   claim creases.keeps_forecast((old game).folds, game.folds, now)
   claim game.has_nothing_due()
 
-  move_paper(edit game, now) + move_couriers(edit game, now) + deliver(edit game)
+  // A delivery can fall due when a door is uncovered, and when a courier reaches one.
+  move_paper(edit game, now)
+    + deliver(edit game)
+    + move_couriers(edit game, now)
+    + deliver(edit game)
 }
 
 fn move_paper(edit game: Town, now: MonotonicTime) -> List<Message> {
