@@ -154,6 +154,24 @@ test "a fold closes on the caller's own side, unless it's away from them" {
     is not none
 }
 
+test "a fold along a crease or the paper's edge goes by the name of a line that it bends" {
+  var session = session_of(["ann"])
+  (first, second, third, bent) =
+    each(("d away", "k", "p", "B|C"), ("9", "2", "10", "8|9"), ("b", "d", "b", "F|G"))
+  for line in [first, second] {
+    _ = session.send("ann", "fold {line}")
+    session.wait(5)
+  }
+
+  expect session.send("ann", "fold {third}").last()
+    == "* ann calls a fold along {bent}. It lands in 5 seconds."
+  session.wait(5)
+  expect session.game.folds.paper.is_creased(helpers.line(bent))
+  session.wait(30)
+  expect session.read_lines("ann").has("* The crease at {bent} opens.")
+  expect not session.game.folds.paper.is_creased(helpers.line(bent))
+}
+
 test "anyone can open a crease early, after a warning" {
   var session = session_of(["ann", "bob"])
   expect session.send("bob", "unfold") == ["The sheet is flat already."]
