@@ -60,6 +60,12 @@ pub type Folds {
   // The fold that lands is the one that was announced, made on the sheet as it lies.
   claim if @call is some(call) { @paper.folded(call.line, call.way) == call.paper.value }
 
+  // A fold goes by the name of a line that it bends, and that's straight again once it opens.
+  claim if @call is some(call) {
+    not @paper.is_creased(call.line) and call.paper.is_creased(call.line)
+  }
+  claim every crease in @creases { not crease.before.is_creased(crease.line) }
+
 pub type Refusal = fold_is_coming | along_the_edge | too_slack | already_flat | already_relaxing
 
 pub type Change = folded(Line) | slackening(Line) | relaxed(Line)
