@@ -19,7 +19,7 @@
 ## Other rules that a player would notice
 
 ### Folds
-- A line is named by the printed grid, and a fold goes through every layer wherever that line now lies. The smaller part moves, or on a tie, the part to the table's west or north. A line along the edge of the folded sheet is refused. Any other can be folded, even if it's a crease already or the paper's own edge.
+- A line is named by the printed grid, and a fold goes through every layer wherever that line now lies. The smaller part moves, or on a tie, the part to the table's west or north. A line along the edge of the folded sheet is refused. Any other can be folded, even if it's a crease already or the paper's own edge. Such a fold is announced by the first line that it really bends.
 - One fold can be waiting at a time. During its warning, other folds and unfolds are refused. It lands even if its caller has left.
 - The first crease holds for 90 seconds, one folded through it for 60, and any further one for 30. None outlasts a crease beneath it, so they open last first.
 - Everyone is warned five seconds before a crease opens.

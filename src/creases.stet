@@ -125,7 +125,8 @@ pub fn Folds.call_fold(edit self, line: Line, way: Way, now: MonotonicTime) fail
   } else {
     old @call is none
       and @call is some(call)
-      and call.line == line
+      and call.line == @paper.line_bent_by(line)
+      and @paper.folded(line, way) == call.paper.value
       and call.way == way
       and call.lands_at == now + 5s
   }
@@ -134,7 +135,9 @@ pub fn Folds.call_fold(edit self, line: Line, way: Way, now: MonotonicTime) fail
   paper = @paper.folded(line, way) else fail :along_the_edge
   lands_at = now + warning
   if @creases.last() is some(top) and top.relaxes_at < lands_at + shortest_hold { fail :too_slack }
-  @call = Call { line, way, lands_at, paper: Frozen.of(paper) }
+  bent = @paper.line_bent_by(line)
+  proof sheet.folding_creases_the_line(@paper, bent, way)
+  @call = Call { line: bent, way, lands_at, paper: Frozen.of(paper) }
 }
 
 // Makes the latest crease relax as soon as it fairly can, and returns it.

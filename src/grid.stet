@@ -21,6 +21,10 @@ pub type Line = after_column(Column) | after_row(Row)
 pub const squares: List<Square> =
   List.filled_by(square_count, index => Square { column: index % width, row: index / width })
 
+// The lines that have paper on both sides, which leaves out its east and south edges.
+pub const inner_lines: List<Line> = List.filled_by(width - 1, column => Line.after_column(column))
+  + List.filled_by(height - 1, row => Line.after_row(row))
+
 // The square's position in `squares`.
 pub fn Square.index(self) -> Size { @row * width + @column }
 

@@ -156,6 +156,17 @@ spec fn Sheet.is_mirror_image(self, was: Place, now: Place, line: Line) -> Bool 
 
 spec fn Sheet.is_above(self, a: Square, b: Square) -> Bool { @place(a).level > @place(b).level }
 
+// Where a printed line lies on the table: whether it's measured along x, and the offset that it's
+// just before.
+fn Sheet.locate(self, line: Line) -> (Bool, Int) {
+  (is_along_x, before_line) = match line {
+    :after_column(column) => (true, @place(Square { column, row: 0 }).x)
+    :after_row(row) => (false, @place(Square { column: 0, row }).y)
+  }
+
+  (is_along_x, if before_line.is_reversed { before_line.at } else { before_line.at + 1 })
+}
+
 // Folds every layer along the line where `line` now lies. The smaller part is the one that moves.
 // Returns none if the line lies along the edge of the sheet, so that there's nothing to fold.
 pub fn Sheet.folded(self, line: Line, way: Way) -> Sheet? {
@@ -185,12 +196,7 @@ pub fn Sheet.folded(self, line: Line, way: Way) -> Sheet? {
     }
   }
 
-  (is_along_x, before_line) = match line {
-    :after_column(column) => (true, @place(Square { column, row: 0 }).x)
-    :after_row(row) => (false, @place(Square { column: 0, row }).y)
-  }
-
-  at = if before_line.is_reversed { before_line.at } else { before_line.at + 1 }
+  (is_along_x, at) = @locate(line)
   low_count = @places.count(place => place.offset(is_along_x).at < at)
   if low_count == 0 or low_count == square_count { return none }
 
@@ -200,6 +206,41 @@ pub fn Sheet.folded(self, line: Line, way: Way) -> Sheet? {
     places: @places.map(place => place.turned(turn)),
     bottom: min(@bottom, level_sum - @top),
     top: max(@top, level_sum - @bottom),
+  }
+}
+
+// A printed line that a fold along `line` would bend. That's `line` itself, unless it's a crease
+// already or the paper's edge. Then it's the first straight one that lies in the same place.
+pub fn Sheet.line_bent_by(self, line: Line) -> Line {
+  proved require @spans(line)
+  claim grid.inner_lines.has(result) and not @is_creased(result)
+  claim if grid.inner_lines.has(line) and not @is_creased(line) { result == line }
+  claim every way: Way { @folded(result, way) == @folded(line, way) }
+
+  straight = grid.inner_lines.filter(other => not @is_creased(other))
+  if straight.has(line) { return line }
+  proof some_layer_runs_across(self, line)
+  found = straight.first_where(other => @locate(other) == @locate(line))
+  prove found is not none
+  found else panic("some layer runs straight across the line")
+}
+
+// The paper is in one piece. So if it lies on both sides of a line, two neighbors do.
+proof fn some_layer_runs_across(sheet: Sheet, line: Line) {
+  require sheet.spans(line)
+  claim any other in grid.inner_lines {
+    not sheet.is_creased(other) and sheet.locate(other) == sheet.locate(line)
+  }
+
+  if line is :after_column(_) {
+    prove any column in 0..width - 1 {
+      sheet.is_before(sheet.places[column], line) != sheet.is_before(sheet.places[column + 1], line)
+    }
+  } else {
+    prove any row in 0..height - 1 {
+      sheet.is_before(sheet.places[row * width], line)
+        != sheet.is_before(sheet.places[(row + 1) * width], line)
+    }
   }
 }
 

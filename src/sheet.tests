@@ -118,7 +118,10 @@ fn fold_both(folds: [(Line, Way)]) -> (Sheet, Piles) {
   for (line, way) in folds {
     folded = sheet.folded(line, way)
     expect (folded is not none) == piles.fold(line, way)
-    sheet = folded else continue
+    after = folded else continue
+    bent = sheet.line_bent_by(line)
+    expect not sheet.is_creased(bent) and after.is_creased(bent)
+    sheet = after
   }
 
   (sheet, piles)
