@@ -19,6 +19,9 @@ pub type Courier {
   claim is_street(@spot)
   claim every method except [walk] { @spot == old @spot and @next_step_at == old @next_step_at }
   claim every method except [earn] { @coins == old @coins }
+  claim every method except [queue, head_for, stop, walk] { has_same_plan(old self, self) }
+
+pub spec fn has_same_plan(before: Courier, after: Courier) -> Bool { after.plan == before.plan }
 
 pub type Progress =
   | stepped(Step)     // a step that the player typed

@@ -135,6 +135,10 @@ fn carry_out(edit game: Town, name: Str, command: Command, now: MonotonicTime) -
     game.folds == (old game).folds
   }
 
+  // A command touches no other courier, and only directions touch the player's own.
+  claim town.is_only_courier_changed(old game, game, name)
+  claim command is :step(_) | :go(_) | :stop or identical(game.couriers, (old game).couriers)
+
   reply: Text = match command {
     :step(step) => {
       game.queue_step(name, step)

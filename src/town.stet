@@ -35,6 +35,13 @@ pub type Town {
     every number, _ in old @mail.parcels { @mail.parcels.has(number) }
   }
 
+  // Only a courier's own orders, and following them, change where they're going.
+  claim every method except [queue_step, head_for, stop, walk] {
+    every name, was in old @couriers {
+      if @couriers.get(name) is some(now) { couriers.has_same_plan(was, now) }
+    }
+  }
+
   // Only leaving removes a courier.
   claim every method except [leave] {
     every name, _ in old @couriers { @couriers.has(name) }
@@ -81,7 +88,7 @@ pub fn Town.join(edit self, name: Str, now: MonotonicTime) {
   @restock()
 }
 
-spec fn is_only_courier_changed(before: Town, after: Town, name: Str) -> Bool {
+pub spec fn is_only_courier_changed(before: Town, after: Town, name: Str) -> Bool {
   every other: Text {
     other == name or after.couriers.get(other) == before.couriers.get(other)
   }
@@ -146,6 +153,7 @@ pub fn Town.parcel_of(self, name: Str) -> Parcel? { @mail.parcels[try @mail.carr
 
 // Picks up a parcel where the courier stands, which is the oldest there unless `wanted` says.
 pub fn Town.pick_up(edit self, name: Str, wanted: Int?) -> Int {
+  claim identical(@couriers, old @couriers)
   claim if wanted is some(number) {
     succeeds == (old @mail).can_pick_up(name, @spot_of(name), number)
   }
@@ -168,6 +176,7 @@ pub fn Town.pick_up(edit self, name: Str, wanted: Int?) -> Int {
 }
 
 pub fn Town.put_down(edit self, name: Str) -> Int {
+  claim identical(@couriers, old @couriers)
   claim every number, _ in @mail.parcels { not @mail.is_with(number, name) }
   claim if fails {
     identical(self, old self)
