@@ -17,7 +17,7 @@ pub type Courier {
   next_step_at: MonotonicTime,
 }
   claim is_street(@spot)
-  claim every method except [walk] { @spot == old @spot and @next_step_at == old @next_step_at }
+  claim every method except [walk] { stays_put(old self, self) }
   claim every method except [earn] { @coins == old @coins }
   claim every method except [queue, head_for, stop, walk] { has_same_plan(old self, self) }
 
@@ -62,6 +62,24 @@ pub spec fn follows_typed_step(
   }
 }
 
+// The courier is where they were, and their next step is no nearer.
+pub spec fn stays_put(before: Courier, after: Courier) -> Bool {
+  after.spot == before.spot and after.next_step_at == before.next_step_at
+}
+
+// The courier has stayed put, or has taken one fair step that was due and must now rest a second.
+pub spec fn moves_fairly(
+  before: Courier,
+  after: Courier,
+  paper: Sheet,
+  now: MonotonicTime,
+) -> Bool {
+  stays_put(before, after)
+    or (routes.is_fair_move(paper, before.spot, after.spot)
+      and before.next_step_at <= now
+      and after.next_step_at == now + 1s)
+}
+
 pub fn Courier.earn(edit self, pay: Int) { @coins += pay }
 
 pub fn Courier.stop(edit self) { @plan = :steps([]) }
@@ -90,9 +108,8 @@ pub fn Courier.head_for(edit self, paper: Sheet, goal: Spot) -> Size fails Refus
 
 // Takes the next step, if there is one and it's time for it.
 pub fn Courier.walk(edit self, paper: Sheet, now: MonotonicTime) -> Progress? {
-  claim @spot == old @spot or routes.is_fair_move(paper, old @spot, @spot)
+  claim moves_fairly(old self, self, paper, now)
   claim if (old self).is_still() or now < old @next_step_at { self == old self }
-  claim if @spot != old @spot { @next_step_at == now + 1s }
   claim follows_typed_step(old self, self, paper, now)
 
   if now < @next_step_at { return none }

@@ -78,6 +78,7 @@ fn Lobby.send_all(edit self, edit tx: Tx, messages: [Message]) {
 pub fn Lobby.join(edit self, edit tx: Tx, name: Str, now: MonotonicTime) -> Bool {
   claim @game.folds.is_up_to_date(now) and @game.folds.paper == (old @game).folds.forecast(now)
   claim creases.keeps_forecast((old @game).folds, @game.folds, now)
+  claim town.all_move_fairly(old @game, @game, now)
 
   @advance(edit tx, now)  // so that the newcomer is shown the town as it is
   if @outboxes.has(name) { return false }
@@ -89,6 +90,8 @@ pub fn Lobby.join(edit self, edit tx: Tx, name: Str, now: MonotonicTime) -> Bool
 }
 
 pub fn Lobby.leave(edit self, edit tx: Tx, name: Str, now: MonotonicTime) {
+  claim town.is_only_courier_changed(old @game, @game, name)
+
   @game.edit_value(game => game.leave(name))
   @outboxes.remove(name)
   @gossip(edit tx, "{name} leaves town.", now)
@@ -98,7 +101,7 @@ pub fn Lobby.obey(edit self, edit tx: Tx, name: Str, command: Command, now: Mono
   claim @game.folds.is_up_to_date(now) and @game.folds.paper == (old @game).folds.forecast(now)
   claim creases.springs_no_surprise((old @game).folds, @game.folds, now)
   claim command is :fold(_) | :unfold or creases.keeps_forecast((old @game).folds, @game.folds, now)
-  claim @game.has_nothing_due()
+  claim @game.has_nothing_due() and town.all_move_fairly(old @game, @game, now)
 
   messages = @game.edit_value(game => play.obey(edit game, name, command, now))
   @send_all(edit tx, messages)
@@ -108,7 +111,7 @@ pub fn Lobby.obey(edit self, edit tx: Tx, name: Str, command: Command, now: Mono
 fn Lobby.advance(edit self, edit tx: Tx, now: MonotonicTime) {
   claim @game.folds.is_up_to_date(now) and @game.folds.paper == (old @game).folds.forecast(now)
   claim creases.keeps_forecast((old @game).folds, @game.folds, now)
-  claim @game.has_nothing_due()
+  claim @game.has_nothing_due() and town.all_move_fairly(old @game, @game, now)
 
   messages = @game.edit_value(game => play.advance(edit game, now))
   @send_all(edit tx, messages)

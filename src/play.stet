@@ -15,7 +15,7 @@ pub type Message = reply(name: Text, text: Text) | news(Text)
 
 pub fn join(edit game: Town, name: Str, now: MonotonicTime) -> List<Message> {
   proved require game.folds.is_up_to_date(now)
-  claim game.folds == (old game).folds
+  claim game.folds == (old game).folds and town.all_stay_put(old game, game)
 
   game.join(name, now)
   [:reply(name, "Welcome, {name}.\n{views.layer(game, name, now)}\n{help.introduction}")]
@@ -25,7 +25,7 @@ pub fn join(edit game: Town, name: Str, now: MonotonicTime) -> List<Message> {
 pub fn advance(edit game: Town, now: MonotonicTime) -> List<Message> {
   claim game.folds.is_up_to_date(now) and game.folds.paper == (old game).folds.forecast(now)
   claim creases.keeps_forecast((old game).folds, game.folds, now)
-  claim game.has_nothing_due()
+  claim game.has_nothing_due() and town.all_move_fairly(old game, game, now)
 
   // A delivery can fall due when a door is uncovered, and when a courier reaches one.
   move_paper(edit game, now)
@@ -66,10 +66,12 @@ fn move_paper(edit game: Town, now: MonotonicTime) -> List<Message> {
 fn move_couriers(edit game: Town, now: MonotonicTime) -> List<Message> {
   proved require game.folds.is_up_to_date(now)  // Nobody crosses by a crease that's due to open.
   proved require game.has_nothing_due()         // Nobody walks away from a delivery.
-  claim game.folds == (old game).folds
+  claim game.folds == (old game).folds and town.all_move_fairly(old game, game, now)
 
   var messages = List<Message>()
   for name in game.couriers.keys() {
+    invariant town.all_move_fairly(old game, game, now)
+
     made = game.walk(name, now) else continue
     text = words.progress(made, game.folds.paper, game.spot_of(name)) else continue
     messages.push(:reply(name, text))
@@ -86,10 +88,12 @@ fn move_couriers(edit game: Town, now: MonotonicTime) -> List<Message> {
 
 fn deliver(edit game: Town) -> List<Message> {
   claim game.folds == (old game).folds and game.has_nothing_due()
+  claim town.all_stay_put(old game, game)
 
   var messages = List<Message>()
   numbers = game.mail.parcels.keys()
   for done, number in numbers {
+    invariant town.all_stay_put(old game, game)
     invariant every due: Int {
       if game.is_due(due) { numbers[done..].has(due) }
     }
@@ -110,7 +114,7 @@ pub fn obey(edit game: Town, name: Str, command: Command, now: MonotonicTime) ->
   claim game.folds.is_up_to_date(now) and game.folds.paper == (old game).folds.forecast(now)
   claim creases.springs_no_surprise((old game).folds, game.folds, now)
   claim command is :fold(_) | :unfold or creases.keeps_forecast((old game).folds, game.folds, now)
-  claim game.has_nothing_due()
+  claim game.has_nothing_due() and town.all_move_fairly(old game, game, now)
 
   earlier = advance(edit game, now)  // so that the command never meets a town that's out of date
   answers = carry_out(edit game, name, command, now) catch refusal {
@@ -136,7 +140,7 @@ fn carry_out(edit game: Town, name: Str, command: Command, now: MonotonicTime) -
   }
 
   // A command touches no other courier, and only directions touch the player's own.
-  claim town.is_only_courier_changed(old game, game, name)
+  claim town.is_only_courier_changed(old game, game, name) and town.all_stay_put(old game, game)
   claim command is :step(_) | :go(_) | :stop or identical(game.couriers, (old game).couriers)
 
   reply: Text = match command {

@@ -23,7 +23,7 @@ pub type Town {
   // Only walking moves a courier, and only a delivery pays one or removes a parcel.
   claim every method except [walk] {
     every name, was in old @couriers {
-      if @couriers.get(name) is some(now) { now.spot == was.spot }
+      if @couriers.get(name) is some(now) { couriers.stays_put(was, now) }
     }
   }
   claim every method except [deliver] {
@@ -141,8 +141,7 @@ pub fn Town.head_for(edit self, name: Str, goal: Spot) -> Size {
 pub fn Town.walk(edit self, name: Str, now: MonotonicTime) -> Progress? {
   // A courier moves only along a street, or across to one that touches theirs as the sheet lies
   // now.
-  claim @spot_of(name) == (old self).spot_of(name)
-    or routes.is_fair_move(@folds.paper, (old self).spot_of(name), @spot_of(name))
+  claim couriers.moves_fairly((old @couriers)[name], @couriers[name], @folds.paper, now)
   claim couriers.follows_typed_step((old @couriers)[name], @couriers[name], @folds.paper, now)
   claim is_only_courier_changed(old self, self, name) and identical(@mail, old @mail)
 
@@ -232,6 +231,22 @@ pub fn Town.deliver(edit self, number: Int) -> Delivery? {
 // No courier or parcel has moved to another square, or changed in any other way.
 pub spec fn is_undisturbed(before: Town, after: Town) -> Bool {
   identical(after.couriers, before.couriers) and identical(after.mail, before.mail)
+}
+
+// Everyone is still in town, where they were.
+pub spec fn all_stay_put(before: Town, after: Town) -> Bool {
+  every name, was in before.couriers {
+    after.couriers.get(name) is some(courier) and couriers.stays_put(was, courier)
+  }
+}
+
+// Everyone is still in town, and has taken at most one fair step on the sheet as it lies afterward.
+// A second can't be waited out at the very end of the clock's range, so that's left out.
+pub spec fn all_move_fairly(before: Town, after: Town, now: MonotonicTime) -> Bool {
+  now == MonotonicTime.distant_future() or every name, was in before.couriers {
+    after.couriers.get(name) is some(courier)
+      and couriers.moves_fairly(was, courier, after.folds.paper, now)
+  }
 }
 
 // Each of these three is what one of the methods of Folds makes of `folds`, with its answer. The
