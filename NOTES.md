@@ -42,4 +42,4 @@
 ### Connections
 - The town holds 256 connections.
 - Arrivals and departures are announced up to 256 at once, and then two a second. The rest go unannounced, though `who` is always right. No other news is ever dropped.
-- A player is disconnected after 30 minutes without typing (one minute before giving a name), for a line of over 256 bytes, or for not reading what they're sent.
+- A player is disconnected after 30 minutes without typing (one minute before giving a name), for a line of over 256 bytes, or for not reading what they're sent: when 64 KB is waiting beyond what their connection holds, or it takes nothing for a minute.

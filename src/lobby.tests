@@ -65,3 +65,30 @@ test "a newcomer sees the sheet as it lies by then, even if no tick has come sin
     == ["The crease at H|I opens in 87 seconds."]
   expect crowd.state.take_outbox("ann").text.contains("* The sheet folds along H|I.")
 }
+
+test "a player can fall 64 KB behind, and no further" {
+  var tx = Tx.for_test(), state = Crowd(edit tx).state
+  for _ in 0..63 { state.tell(edit tx, "ann", "x".repeat(1023)) }
+  (size, is_cut_off) = each((1024, false), (1025, true))
+  state.tell(edit tx, "ann", "x".repeat(size))
+  expect state.take_outbox("ann").is_last == is_cut_off
+}
+
+test "the longest lists of a full town fit in an outbox together" {
+  var tx = Tx.for_test(), state = Crowd(edit tx).state
+  for i in 1..256 {
+    name = "courier{i.zero_pad(9)}"
+    expect state.join(edit tx, name, after(0s))
+    state.obey(edit tx, name, :pick_up(none), after(0s))
+  }
+
+  state.obey(edit tx, "ann", :who, after(0s))
+  for i in 1..256 {
+    state.obey(edit tx, "courier{i.zero_pad(9)}", :put_down, after(0s))
+  }
+
+  state.obey(edit tx, "ann", :jobs, after(0s))
+  outbox = state.take_outbox("ann")
+  expect not outbox.is_last
+  expect outbox.text.count("bound for") == 255 and outbox.text.count("  parcel ") == 267
+}
