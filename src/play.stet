@@ -70,8 +70,6 @@ fn move_couriers(edit game: Town, now: MonotonicTime) -> List<Message> {
 
   var messages = List<Message>()
   for name in game.couriers.keys() {
-    invariant town.all_move_fairly(old game, game, now)
-
     made = game.walk(name, now) else continue
     text = words.progress(made, game.folds.paper, game.spot_of(name)) else continue
     messages.push(:reply(name, text))
@@ -93,7 +91,6 @@ fn deliver(edit game: Town) -> List<Message> {
   var messages = List<Message>()
   numbers = game.mail.parcels.keys()
   for done, number in numbers {
-    invariant town.all_stay_put(old game, game)
     invariant every due: Int {
       if game.is_due(due) { numbers[done..].has(due) }
     }

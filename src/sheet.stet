@@ -221,7 +221,7 @@ pub fn Sheet.line_bent_by(self, line: Line) -> Line {
   if straight.has(line) { return line }
   proof some_layer_runs_across(self, line)
   found = straight.first_where(other => @locate(other) == @locate(line))
-  prove found is not none
+  prove found is not none  // So the panic below can't happen.
   found else panic("some layer runs straight across the line")
 }
 
