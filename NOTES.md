@@ -1,11 +1,7 @@
 # Notes
 
 ## Open questions
-- **Should players take turns to fold?** Taken as no: the first call wins. So a program that calls folds as fast as it can gets nearly all of them, and a person beside it may get none. The alternative is a queue of calls, whose lines would be chosen before the sheet that they fold is known.
-- **Is walking round a crease "crossing between layers"?** Taken as no. The street is unbroken there, so a courier follows it round the bend, onto the next square of the same side. Every other change of layer needs two streets that lie face to face.
-- **What buries a destination?** Taken as roofs or water lying against its door. A door with a street against it stays open, or every shortcut would bury the place that it leads to.
-- **What if the server is held up past a warning?** Taken as: the sheet keeps to its times. The town is brought up to date ten times a second, so a landing, or the warning that a crease will open, is normally at most a tenth of a second late. Any delay comes out of that warning, or out of a new crease's 15 seconds, and one of over five seconds can skip the warning. Players flooding the server with commands haven't come near that. The alternative is to stop the game's clock during a stall, which keeps every warning but lets a crease outlast its 90 seconds.
-- **Should anything outlast the server, or a connection?** Taken as no. There are no accounts, and nothing is saved.
+- **Should one person's several connections share a place in the queue?** Taken as no, since there are no accounts: each name has its own. So someone who queues under 30 names and then types nothing makes the next player wait for five minutes of turns. The alternative is one place for each Internet address, which would also be shared by friends behind one router.
 
 ## What must always hold
 1. I cross between layers only where my street directly touches another.
@@ -16,6 +12,8 @@
 6. My destination is never buried for good: every crease relaxes.
 7. No parcel is lost, copied or paid for twice.
 8. Nobody else can flood me with news, and so hide a warning or get me disconnected.
+9. Once I'm in the queue, nobody who wasn't ahead of me calls a fold until I've had my turn or left.
+10. Nobody can keep the turn for good.
 
 ## Other rules that a player would notice
 
@@ -26,13 +24,23 @@
 - The first crease holds for 90 seconds, one folded through it for 60, and any further one for 30. None outlasts a crease beneath it, so they open last first.
 - Everyone is warned five seconds before a crease opens.
 - Every crease holds for at least 15 seconds. An unfold waits for that, and a fold is refused if the crease beneath would open sooner.
+- The sheet keeps to its times when the server is late. The town is brought up to date ten times a second. Any delay comes out of a crease's warning, or out of a new crease's 15 seconds, and one of over five seconds can skip the warning.
+- Only roofs or water bury a door. One with a street against it stays open.
 - Paper sags: two squares touch whenever nothing lies between them.
 - Nobody is crushed or trapped. Streets can be walked, and parcels picked up, whatever lies against them.
 
+### Turns
+- A `fold` that's refused because a fold is waiting, the last crease is about to open or it's someone else's turn puts its player at the back of the queue, unless they're in it already. A refused `unfold` or `try` never does.
+- A refusal for a line along the edge changes neither the queue nor a turn. While a fold is waiting or it's someone else's turn, the line isn't looked at, so any `fold` joins the queue. The edge is looked at before a crease that's about to open.
+- Whenever a fold could be called, it's the turn of the first in the queue, who alone is told. They leave the queue by calling a fold, or when their ten seconds end.
+- If the last crease becomes too near opening during a turn, its player stays first, is told nothing, and gets a fresh ten seconds when a fold can next be called.
+- A turn's ten seconds start when its player is told, so a late server never skips anyone. Once started, they keep to their time, as the sheet does.
+- `pass` and leaving town give up a place or a turn. Whoever next takes that name inherits no place.
+
 ### Couriers
-- A name is 1 to 16 letters or digits, in any case, and is free again when its player leaves. Coins last as long as the connection.
+- A name is 1 to 16 letters or digits, in any case, and is free again when its player leaves. Coins last as long as the connection. There are no accounts, and nothing is saved.
 - A newcomer starts on the side with fewer couriers, at its quietest door. Couriers never block each other.
-- No street leads round the paper's edge.
+- Walking round a crease isn't a crossing: the street is unbroken there, and leads onto the next square of the same side. No street leads round the paper's edge.
 - The compass and the squares' names are printed on the paper, so folds don't change them. Both sides are drawn with column A on the left.
 - Up to 100 typed steps wait their turn, and one that's blocked drops the rest. `go` uses crossings, and finds its route again at each step.
 
