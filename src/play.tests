@@ -286,3 +286,21 @@ test "anyone can see what a fold that has been called will do" {
   _ = session.read_lines("ann")
   expect session.send("ann", "try") == session.send("ann", "try 5 away")
 }
+
+test "trying a fold while another is waiting shows it made after that one" {
+  var session = session_of(["ann", "bob"])
+  for line in ["take", "fold 5"] { _ = session.send("ann", line) }
+  preview = session.send("ann", "try H")
+  expect preview.last_items(2) == [
+    "After that fold, these would be buried: the theatre, the dairy, the glasshouse, the school.",
+    "To the mill: 37 steps now, and 21 steps after that fold.",
+  ]
+  expect preview[0] == "Once the fold along 5|6 has landed:"
+}
+
+test "a line that the waiting fold will put along the edge can't be tried" {
+  var session = session_of(["ann", "bob"])
+  _ = session.send("ann", "fold H")
+  expect session.send("ann", "try H")
+    == ["That line lies along the edge of the sheet, so there's nothing to fold."]
+}
