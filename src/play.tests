@@ -304,3 +304,42 @@ test "a line that the waiting fold will put along the edge can't be tried" {
   expect session.send("ann", "try H")
     == ["That line lies along the edge of the sheet, so there's nothing to fold."]
 }
+
+// The two sides of the sheet, out of a view that has them.
+fn map_in(view: [Text]) -> List<Text> {
+  first = view.find_where(line => line.contains("FRONT")) else panic("the view has no map")
+  last = view.find_where(line => line.starts_with("@ you")) else panic("the map has no legend")
+  copy view[first..last]
+}
+
+test "whatever has been called, try shows what the player gets by calling that fold next" (
+  earlier: List<Fold>,
+  fold: Fold,
+  is_last_waiting: Bool,
+) {
+  var session = session_of(["ann", "bob"])
+  name = each("ann", "bob")
+  for called in earlier.first_items(4) {
+    session.wait(5)
+    _ = obey(edit session.game, "bob", :fold(called), after(session.elapsed))
+  }
+
+  if not is_last_waiting { session.wait(5) }
+  _ = session.send(name, "take")
+  typed = "{fold.line}{if fold.is_away { " away" } else { "" }}"
+  preview = session.send(name, "try {typed}")
+
+  session.wait(5)
+  _ = session.read_lines(name)
+  answer = session.send(name, "fold {typed}")
+  if not answer[0].contains("calls a fold") {
+    expect preview == answer
+    return
+  }
+
+  session.wait(5)
+  expect map_in(preview) == map_in(session.send(name, "sheet"))
+  goal = session.game.parcel_of(name)?.to else panic("the player has taken a parcel")
+  route = routes.find(session.game.folds.paper, session.game.spot_of(name), goal.door())
+  expect preview[preview.size - 1].ends_with(", and {words.distance(route?.size)} after that fold.")
+}
