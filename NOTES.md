@@ -20,7 +20,8 @@
 ### Folds
 - A line is named by the printed grid, and a fold goes through every layer wherever that line now lies. The smaller part moves, or on a tie, the part to the table's west or north. A line along the edge of the folded sheet is refused. Any other can be folded, even if it's a crease already or the paper's own edge. Such a fold is announced by the first line that it really bends.
 - One fold can be waiting at a time. During its warning, other folds and unfolds are refused. It lands even if its caller has left.
-- `try H` shows that fold on the sheet as it lies now, even while it would be refused because another is waiting or a crease is about to open.
+- While a fold is waiting, `try H` shows its fold on the sheet as it will lie once that one lands. That sheet decides the edge, and over and away for the square that the courier is on now. The distance "now" is on the present sheet.
+- With no fold waiting, `try H` shows its fold on the sheet as it lies, even if a crease is about to open and no fold could be called until it has.
 - The first crease holds for 90 seconds, one folded through it for 60, and any further one for 30. None outlasts a crease beneath it, so they open last first.
 - Everyone is warned five seconds before a crease opens.
 - Every crease holds for at least 15 seconds. An unfold waits for that, and a fold is refused if the crease beneath would open sooner.

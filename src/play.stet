@@ -6,7 +6,7 @@ import ./grid { Spot }
 import ./help
 import ./post
 import ./routes
-import ./sheet { Way }
+import ./sheet { Sheet, Way }
 import ./town { Town }
 import ./views
 import ./words
@@ -155,10 +155,10 @@ fn carry_out(edit game: Town, name: Str, command: Command, now: MonotonicTime) -
       "You stop at {words.place(game.spot_of(name))}."
     }
     :fold(fold) => return call_fold(edit game, name, fold, now)
-    :preview(some(fold)) => {
-      paper = game.folds.paper.folded(fold.line, way_for(game, name, fold))
-        else fail creases.Refusal.along_the_edge
-      views.preview(game, name, paper)
+    :preview(some(fold)) => match game.folds.call {
+      some(call) =>
+        "Once the fold along {call.line} has landed:\n" + try_fold(game, name, fold, call.paper)
+      none => try_fold(game, name, fold, game.folds.paper)
     }
     :preview(none) => match game.folds.call {
       some(call) => views.preview(game, name, call.paper)
@@ -187,7 +187,7 @@ fn carry_out(edit game: Town, name: Str, command: Command, now: MonotonicTime) -
 }
 
 fn call_fold(edit game: Town, name: Str, fold: Fold, now: MonotonicTime) -> List<Message> {
-  game.call_fold(fold.line, way_for(game, name, fold), now)
+  game.call_fold(fold.line, way_for(game.folds.paper, game.spot_of(name), fold), now)
   call = game.folds.call else panic("a fold has just been called")
   left = words.until(call.lands_at, now)
   var messages: List<Message> = [
@@ -204,9 +204,16 @@ fn call_fold(edit game: Town, name: Str, fold: Fold, now: MonotonicTime) -> List
   messages
 }
 
+// What the player would get by making `fold` when the sheet lies as `paper` does.
+fn try_fold(game: Town, name: Str, fold: Fold, paper: Sheet) -> Text {
+  folded = paper.folded(fold.line, way_for(paper, game.spot_of(name), fold))
+    else fail creases.Refusal.along_the_edge
+  views.preview(game, name, folded)
+}
+
 // For a courier who faces the table, a fold over their head goes under the sheet.
-fn way_for(game: Town, name: Str, fold: Fold) -> Way {
-  if game.folds.paper.faces_up(game.spot_of(name)) == fold.is_away { :under } else { :over }
+fn way_for(paper: Sheet, spot: Spot, fold: Fold) -> Way {
+  if paper.faces_up(spot) == fold.is_away { :under } else { :over }
 }
 
 fn spot_for(game: Town, name: Str, target: Target) -> Spot {

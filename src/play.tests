@@ -282,9 +282,10 @@ test "trying a fold shows what it would do, and changes nothing" {
 test "anyone can see what a fold that has been called will do" {
   var session = session_of(["ann", "bob"])
   expect session.send("ann", "try") == ["No fold has been called. Name a line, as in try H."]
+  preview = session.send("ann", "try 5 away")
   _ = session.send("bob", "fold 5")
   _ = session.read_lines("ann")
-  expect session.send("ann", "try") == session.send("ann", "try 5 away")
+  expect session.send("ann", "try") == preview
 }
 
 test "trying a fold while another is waiting shows it made after that one" {
@@ -342,4 +343,14 @@ test "whatever has been called, try shows what the player gets by calling that f
   goal = session.game.parcel_of(name)?.to else panic("the player has taken a parcel")
   route = routes.find(session.game.folds.paper, session.game.spot_of(name), goal.door())
   expect preview[preview.size - 1].ends_with(", and {words.distance(route?.size)} after that fold.")
+}
+
+test "a fold that's tried past a waiting one goes by how the courier will then face" {
+  var session = session_of(["ann"])
+  _ = session.send("ann", "fold d away")  // This turns her over.
+  command = each("try 5", "try 5 away")
+  preview = session.send("ann", command)
+  session.wait(5)
+  _ = session.read_lines("ann")
+  expect preview == ["Once the fold along D|E has landed:"] + session.send("ann", command)
 }
