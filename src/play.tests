@@ -354,3 +354,15 @@ test "a fold that's tried past a waiting one goes by how the courier will then f
   _ = session.read_lines("ann")
   expect preview == ["Once the fold along D|E has landed:"] + session.send("ann", command)
 }
+
+test "a player who folds and unfolds over and over can't keep another from folding" {
+  var session = session_of(["ann", "bob"]), heard = List<Text>()
+  for _ in 0..110 {
+    for line in ["fold A", "unfold"] { _ = session.send("bob", line) }
+    heard += session.send("ann", "fold 5")
+    session.wait(1)
+  }
+
+  callers = heard.filter(line => line.contains("calls a fold")).map(line => Text(line[2..5]))
+  expect callers == ["bob", "ann", "bob", "ann", "bob", "ann"]
+}
