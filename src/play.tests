@@ -366,3 +366,62 @@ test "a player who folds and unfolds over and over can't keep another from foldi
   callers = heard.filter(line => line.contains("calls a fold")).map(line => Text(line[2..5]))
   expect callers == ["bob", "ann", "bob", "ann", "bob", "ann"]
 }
+
+// With only three players and three lines, they often get in each other's way.
+type Name = ann | bob | cy
+type Along = a | h | five
+type Move = fold(Name, Along) | unfold(Name) | wait(seconds: u8)
+
+// Watches a session for unfairness, going only by what the players are told.
+type Umpire {
+  session: Session,
+  waiting: List<Text> = [],  // those who were refused a fold and are still owed one, oldest first
+  first_since: Duration = 0s,
+}
+
+fn Umpire.strike_off(edit self, name: Str) {
+  if @waiting.first() == name { @first_since = @session.elapsed }
+  @waiting.retain(other => other != name)
+}
+
+fn Umpire.watch_fold(edit self, name: Str, along: Along) {
+  answer = @session.send(name, if along is :five { "fold 5" } else { "fold {along}" })[0]
+  if answer.starts_with("* {name} calls a fold") {
+    expect @waiting.is_empty() or @waiting[0] == name
+    @strike_off(name)
+  } else if not answer.contains("along the edge") {
+    if @waiting.is_empty() { @first_since = @session.elapsed }
+    @waiting.push_unique(name)
+  }
+}
+
+fn Umpire.listen(edit self) {
+  for who in Name.all {
+    if @session.read_lines(who.name).has("Your turn to fold has passed.") { @strike_off(who.name) }
+  }
+
+  // At worst a fold has to land, its crease has to open, and the turn has to run out.
+  expect @waiting.is_empty() or @session.elapsed - @first_since < 5s + 90s + 10s
+}
+
+fn Umpire.watch(edit self, move: Move) {
+  match move {
+    :fold(who, along) => @watch_fold(who.name, along)
+    :unfold(who) => _ = @session.send(who.name, "unfold")
+    :wait(seconds) => for _ in 0..Int(seconds) % 16 {
+      @session.wait(1)
+      @listen()
+    }
+  }
+
+  @listen()
+}
+
+test "whatever players keep doing, nobody folds ahead of one who is waiting, or stays first for good" (
+  moves: List<Move>,
+) {
+  var umpire = Umpire { session: session_of(["ann", "bob", "cy"]) }
+  while umpire.session.elapsed < 4m {
+    for move in moves.first_items(12) + [:wait(1)] { umpire.watch(move) }
+  }
+}
