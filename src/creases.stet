@@ -112,6 +112,16 @@ pub spec fn springs_no_surprise(before: Folds, after: Folds, now: MonotonicTime)
   }
 }
 
+// Whether a fold could be called at `now`, along any line that isn't the edge.
+pub fn Folds.is_ready_for_fold(self, now: MonotonicTime) -> Bool {
+  claim result
+    == (@call is none and every crease in @creases { now + 5s + 15s <= crease.relaxes_at })
+
+  if @call is not none { return false }
+  top = @creases.last() else return true
+  now + warning + shortest_hold <= top.relaxes_at
+}
+
 // Starts the warning for a fold.
 pub fn Folds.call_fold(edit self, line: Line, way: Way, now: MonotonicTime) fails Refusal {
   claim @history() == (old self).history()
@@ -133,11 +143,10 @@ pub fn Folds.call_fold(edit self, line: Line, way: Way, now: MonotonicTime) fail
 
   if @call is not none { fail :fold_is_coming }
   paper = @paper.folded(line, way) else fail :along_the_edge
-  lands_at = now + warning
-  if @creases.last() is some(top) and top.relaxes_at < lands_at + shortest_hold { fail :too_slack }
+  if not @is_ready_for_fold(now) { fail :too_slack }
   bent = @paper.line_bent_by(line)
   proof sheet.folding_creases_the_line(@paper, bent, way)
-  @call = Call { line: bent, way, lands_at, paper: Frozen.of(paper) }
+  @call = Call { line: bent, way, lands_at: now + warning, paper: Frozen.of(paper) }
 }
 
 // Makes the latest crease relax as soon as it fairly can, and returns it.

@@ -92,9 +92,10 @@ pub fn Lobby.join(edit self, edit tx: Tx, name: Str, now: MonotonicTime) -> Bool
 pub fn Lobby.leave(edit self, edit tx: Tx, name: Str, now: MonotonicTime) {
   claim town.is_only_courier_changed(old @game, @game, name)
 
-  @game.edit_value(game => game.leave(name))
+  messages = @game.edit_value(game => play.leave(edit game, name, now))
   @outboxes.remove(name)
   @gossip(edit tx, "{name} leaves town.", now)
+  @send_all(edit tx, messages)
 }
 
 pub fn Lobby.obey(edit self, edit tx: Tx, name: Str, command: Command, now: MonotonicTime) {

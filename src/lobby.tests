@@ -66,6 +66,17 @@ test "a newcomer sees the sheet as it lies by then, even if no tick has come sin
   expect crowd.state.take_outbox("ann").text.contains("* The sheet folds along H|I.")
 }
 
+test "when a player leaves in their turn, the next begins without waiting for a tick" {
+  var tx = Tx.for_test(), crowd = Crowd(edit tx)
+  fold = commands.Fold { line: helpers.line("H"), is_away: false }
+  for who in [Name.cy, :bob, :cy] { crowd.act(edit tx, :command(who, :fold(fold))) }
+  crowd.elapsed = 5s
+  crowd.act(edit tx, :command(:cy, :look))
+  crowd.act(edit tx, :leave(:bob))
+  expect crowd.state.take_outbox("cy").text
+    == "* bob leaves town.\nIt's your turn to fold, for 10 seconds.\n"
+}
+
 test "a player can fall 64 KB behind, and no further" {
   var tx = Tx.for_test(), state = Crowd(edit tx).state
   for _ in 0..63 { state.tell(edit tx, "ann", "x".repeat(1023)) }

@@ -99,8 +99,43 @@ test "of players who call folds at once, exactly one is obeyed, and all hear the
     replies = simulate(only: [], () => tasks.map_index(3, i => send("p{i}", "fold {i + 3}")))
     expect replies.count(reply => reply.contains("A fold has been called already.")) == 2
     expect replies.all(reply => reply.lines()[0] == replies[0].lines()[0])
+    for number in 1..=2 {
+      expect replies.count(reply => reply.contains("You are number {number} in the queue.")) == 1
+    }
+
     wait(5s)
     expect receive("p0").count("The sheet folds along") == 1
+  })
+}
+
+test "a quiet player's turn begins with the landing, and passes to the next ten seconds later" {
+  with_server(() => {
+    join(["ann", "bob"])
+    called = Clock.monotonic()
+    _ = send("ann", "fold h")
+    for name in ["bob", "ann"] { _ = send(name, "fold 5") }
+    wait(called + 5s + 100ms - Clock.monotonic())
+    expect receive("bob").ends_with("It's your turn to fold, for 10 seconds.\n")
+    expect not receive("ann").contains("turn")
+    wait(called + 15s - 10ms - Clock.monotonic())
+    for name in ["ann", "bob"] { expect write_bytes(name, "", 1ms).bytes() == "" }
+    wait(called + 15s + 200ms - Clock.monotonic())
+    expect write_bytes("bob", "", 1ms).bytes() == "Your turn to fold has passed.\n"
+    expect write_bytes("ann", "", 1ms).bytes() == "It's your turn to fold, for 10 seconds.\n"
+  })
+}
+
+test "a player who leaves hands on their turn, and the next to take their name has no place" {
+  with_server(() => {
+    join(["ann", "bob"])
+    _ = send("ann", "fold h")
+    for name in ["bob", "ann"] { _ = send(name, "fold 5") }
+    wait(5s)
+    _ = receive("ann")
+    if each(true, false) { _ = send("bob", "quit") } else { close("bob") }
+    expect receive("ann") == "* bob leaves town.\nIt's your turn to fold, for 10 seconds.\n"
+    expect write("new", "bob\nfold 5\n")
+      .ends_with("It's ann's turn to fold. You are number 2 in the queue.\n")
   })
 }
 

@@ -8,6 +8,7 @@ import ./post
 import ./routes
 import ./sheet { Sheet, Way }
 import ./town { Town }
+import ./turns
 import ./views
 import ./words
 
@@ -21,17 +22,37 @@ pub fn join(edit game: Town, name: Str, now: MonotonicTime) -> List<Message> {
   [:reply(name, "Welcome, {name}.\n{views.layer(game, name, now)}\n{help.introduction}")]
 }
 
+pub fn leave(edit game: Town, name: Str, now: MonotonicTime) -> List<Message> {
+  claim game.folds == (old game).folds and town.is_only_courier_changed(old game, game, name)
+
+  game.leave(name)
+  begin_turn(edit game, now)
+}
+
 // Makes everything happen that's due by `now`.
 pub fn advance(edit game: Town, now: MonotonicTime) -> List<Message> {
   claim game.folds.is_up_to_date(now) and game.folds.paper == (old game).folds.forecast(now)
   claim creases.keeps_forecast((old game).folds, game.folds, now)
   claim game.has_nothing_due() and town.all_move_fairly(old game, game, now)
 
-  // A delivery can fall due when a door is uncovered, and when a courier reaches one.
-  move_paper(edit game, now)
+  // A turn is judged before the sheet moves, by the creases that it had. A delivery can fall due
+  // when a door is uncovered, and when a courier reaches one.
+  end_turn(edit game, now)
+    + move_paper(edit game, now)
     + deliver(edit game)
     + move_couriers(edit game, now)
     + deliver(edit game)
+    + begin_turn(edit game, now)
+}
+
+fn begin_turn(edit game: Town, now: MonotonicTime) -> List<Message> {
+  name = game.begin_turn(now) else return []
+  [:reply(name, "It's your turn to fold, for {turns.turn_length.seconds()} seconds.")]
+}
+
+fn end_turn(edit game: Town, now: MonotonicTime) -> List<Message> {
+  name = game.end_turn(now) else return []
+  [:reply(name, "Your turn to fold has passed.")]
 }
 
 fn move_paper(edit game: Town, now: MonotonicTime) -> List<Message> {
@@ -115,16 +136,18 @@ pub fn obey(edit game: Town, name: Str, command: Command, now: MonotonicTime) ->
 
   earlier = advance(edit game, now)  // so that the command never meets a town that's out of date
   answers = carry_out(edit game, name, command, now) catch refusal {
-    reason = match refusal {
+    reason: Text = match refusal {
       couriers.Refusal(why) => words.walking_refusal(why)
       creases.Refusal(why) => words.folding_refusal(why)
       post.Refusal(why) => words.parcel_refusal(why)
+      turns.Queued(why) => words.queued(why)
     }
 
     [:reply(name, reason)]
   }
 
-  earlier + answers + advance(edit game, now)  // so that a rested courier's step is taken at once
+  // A rested courier's step is taken at once, and the next turn to fold begins at once.
+  earlier + answers + advance(edit game, now)
 }
 
 fn carry_out(edit game: Town, name: Str, command: Command, now: MonotonicTime) -> List<Message> {
@@ -187,7 +210,7 @@ fn carry_out(edit game: Town, name: Str, command: Command, now: MonotonicTime) -
 }
 
 fn call_fold(edit game: Town, name: Str, fold: Fold, now: MonotonicTime) -> List<Message> {
-  game.call_fold(fold.line, way_for(game.folds.paper, game.spot_of(name), fold), now)
+  game.call_fold(name, fold.line, way_for(game.folds.paper, game.spot_of(name), fold), now)
   call = game.folds.call else panic("a fold has just been called")
   left = words.until(call.lands_at, now)
   var messages: List<Message> = [

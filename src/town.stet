@@ -6,11 +6,13 @@ import ./post { Parcel, Post }
 import ./routes { Step }
 import ./sheet { Way }
 import ./streets { Address }
+import ./turns { Queued, Turns }
 
 pub type Town {
   pub readonly folds: Folds,
   pub readonly couriers: Map<Text, Courier>,
   pub readonly mail: Post,
+  pub readonly turns: Turns,
 }
   // No parcel leaves town with its courier.
   claim every _, parcel in @mail.parcels {
@@ -63,7 +65,13 @@ pub type Town {
 pub fn new(seed: Int) -> Town {
   claim result.folds == creases.new()
 
-  var game = Town { folds: creases.new(), couriers: Map(), mail: post.new(seed) }
+  var game = Town {
+    folds: creases.new(),
+    couriers: Map(),
+    mail: post.new(seed),
+    turns: turns.new(),
+  }
+
   game.restock()
   game
 }
@@ -101,7 +109,7 @@ spec fn is_only_parcel_changed(before: Town, after: Town, number: Int) -> Bool {
   }
 }
 
-// A courier who leaves puts their parcel down where they stood.
+// A courier who leaves puts their parcel down where they stood, and gives up their place to fold.
 pub fn Town.leave(edit self, name: Str) {
   claim every number, was in old @mail.parcels {
     if (old @mail).is_with(number, name) {
@@ -114,6 +122,7 @@ pub fn Town.leave(edit self, name: Str) {
   claim not @couriers.has(name) and is_only_courier_changed(old self, self, name)
 
   _ = @mail.put_down(name, @spot_of(name))
+  _ = @turns.leave(name)
   _ = @couriers.swap_remove(name)
 }
 
@@ -269,12 +278,32 @@ spec fn after_advance(folds: Folds, now: MonotonicTime) -> (Folds, Change?) {
   (after, change)
 }
 
-pub fn Town.call_fold(edit self, line: Line, way: Way, now: MonotonicTime) {
+// A player whose fold has to wait joins the queue.
+pub fn Town.call_fold(edit self, name: Str, line: Line, way: Way, now: MonotonicTime) {
   claim is_undisturbed(old self, self)
-  claim (@folds, succeeds) == after_fold_call(old @folds, line, way, now)
+  claim if (old @turns).queue.first() is some(first) and first != name {
+    fails and @folds == old @folds
+  } else {
+    (@folds, succeeds) == after_fold_call(old @folds, line, way, now)
+  }
 
-  @folds.call_fold(line, way, now)
+  if copy @turns.queue.first() is some(first) and first != name and @folds.is_ready_for_fold(now) {
+    fail Queued { delay: :turn_of(first), number: @turns.join(name) }
+  }
+
+  @folds.call_fold(line, way, now) catch why {
+    if why is :along_the_edge { fail why }
+    fail Queued { delay: :sheet(why), number: @turns.join(name) }
+  }
+
+  _ = @turns.leave(name)
 }
+
+// Returns the player whose turn to fold has just begun, if any.
+pub fn Town.begin_turn(edit self, now: MonotonicTime) -> Text? { @turns.begin(@folds, now) }
+
+// Returns the player whose turn to fold has just run out, if any.
+pub fn Town.end_turn(edit self, now: MonotonicTime) -> Text? { @turns.end(@folds, now) }
 
 pub fn Town.call_unfold(edit self, now: MonotonicTime) -> Crease {
   claim is_undisturbed(old self, self)

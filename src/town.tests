@@ -69,7 +69,10 @@ fn Trial.act(edit self, action: Action) {
       number = @game.mail.carried_by(who.name) else @game.pick_up(who.name, none)
       _ = @game.head_for(who.name, @game.mail.parcels[number].to.door())
     }
-    :fold(line, way) => @game.call_fold(line, way, after(@elapsed))
+    :fold(line, way) => {
+      caller = @game.turns.queue.first() else @game.couriers.keys().first() else return
+      @game.call_fold(caller, line, way, after(@elapsed))
+    }
     :unfold => _ = @game.call_unfold(after(@elapsed))
     :wait(seconds) => for _ in 0..Int(seconds) % 40 { @pass_a_second() }
   }

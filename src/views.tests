@@ -5,7 +5,7 @@ fn town_folded_over(lines: [Str]) -> Town {
   var game = town.new(1)
   for name in ["ann", "bob"] { game.join(name, after(0s)) }
   for i, name in lines {
-    game.call_fold(line(name), :over, after(5s * i))
+    game.call_fold("ann", line(name), :over, after(5s * i))
     _ = game.move_paper(after(5s * (i + 1)))
   }
 
@@ -73,7 +73,7 @@ test "a stack shows no crossing where a street lies against a roof or water" {
 test "every view can be drawn, whatever the folds" (folds: List<(Line, sheet.Way)>) {
   var game = town_folded_over([])
   for i, (along, way) in folds.first_items(6) {
-    game.call_fold(along, way, after(5s * i)) catch _ { continue }
+    game.call_fold("ann", along, way, after(5s * i)) catch _ { continue }
     _ = game.move_paper(after(5s * (i + 1)))
   }
 

@@ -6,6 +6,7 @@ import ./post { Parcel }
 import ./routes
 import ./sheet { Sheet }
 import ./streets { Address }
+import ./turns { Queued }
 
 // As in "A1 on the front, outside the bakery".
 pub fn place(spot: Spot) -> Text {
@@ -59,6 +60,15 @@ pub table folding_refusal(refusal: creases.Refusal) -> Str {
   :too_slack        => "The last crease is about to open, and won't hold another fold."
   :already_flat     => "The sheet is flat already."
   :already_relaxing => "The last crease is about to open already."
+}
+
+pub fn queued(refusal: Queued) -> Text {
+  reason: Text = match refusal.delay {
+    :sheet(why) => folding_refusal(why)
+    :turn_of(name) => "It's {name}'s turn to fold."
+  }
+
+  "{reason} You are number {refusal.number} in the queue."
 }
 
 // As in "the mill (P1 front), 37 coins".
