@@ -19,6 +19,7 @@ pub type Command =
   | fold(Fold)
   | preview(Fold?)  // With none, it shows the fold that has been called.
   | unfold
+  | pass
   | jobs
   | pick_up(number: Int?)
   | put_down
@@ -53,6 +54,7 @@ pub fn parse(line: [u8]) -> Command? {
     ["try"] => :preview(none)
     ["try", ..] => :preview(try parse_fold(words[1..]))
     ["unfold"] => :unfold
+    ["pass"] => :pass
     ["jobs"] => :jobs
     ["take"] => :pick_up(none)
     ["take", number] => :pick_up(try number.parse_digits(10))

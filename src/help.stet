@@ -3,7 +3,7 @@
 pub const introduction = "Carry parcels between addresses, and fold the town to shorten the way.\n"
   + "To begin, type take and then try H. Type help for all the commands."
 
-pub type Topic = commands | folds | sides
+pub type Topic = commands | folds | turns | sides
 
 pub fn page(topic: Topic) -> Str {
   match topic {
@@ -21,9 +21,10 @@ pub fn page(topic: Topic) -> Str {
       fold LINE    call a fold, as in: fold H, fold 5, fold H away
       try [LINE]   see what that fold, or the one that has been called, would do
       unfold       open the last crease early
+      pass         give up your turn to fold, or your place in the queue
       who          everyone in town, and their coins
       quit         leave town
-      There's more in help folds and help sides.
+      There's more in help folds, help turns and help sides.
       """
     :folds => """
       Fold H folds the sheet between columns H and I, and fold 5 between rows 5
@@ -34,6 +35,15 @@ pub fn page(topic: Topic) -> Str {
       While a fold is waiting, try H shows what yours would do after that one.
       Squares keep their names and north stays north, however the paper lies.
       A crease opens after 90 seconds, or sooner if it's folded through others.
+      """
+    :turns => """
+      With nobody in the queue, anyone can fold at once. If your fold is refused
+      because another is waiting, the last crease is about to open, or it's someone
+      else's turn, you join the queue. When you're first and a fold can be called,
+      you're told, and have 10 seconds to call one along any line. After that, or
+      once you've called it, you're out of the queue. If the last crease gets too
+      near opening in your turn, you stay first, and get a fresh 10 seconds later.
+      Type pass to give up your place or your turn. Unfold and try need no turn.
       """
     :sides => """
       No street leads round the paper's edge, and one fold only brings a side

@@ -192,6 +192,7 @@ fn carry_out(edit game: Town, name: Str, command: Command, now: MonotonicTime) -
       left = words.until(crease.relaxes_at, now)
       return [:news("{name} tugs at the crease at {crease.line}. It opens in {left}.")]
     }
+    :pass => if game.pass(name) { "You leave the queue." } else { "You aren't in the queue." }
     :jobs => views.jobs(game, name)
     :pick_up(wanted) => {
       number = game.pick_up(name, wanted)

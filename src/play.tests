@@ -370,7 +370,7 @@ test "a player who folds and unfolds over and over can't keep another from foldi
 // With only three players and three lines, they often get in each other's way.
 type Name = ann | bob | cy
 type Along = a | h | five
-type Move = fold(Name, Along) | unfold(Name) | wait(seconds: u8)
+type Move = fold(Name, Along) | unfold(Name) | pass(Name) | come_back(Name) | wait(seconds: u8)
 
 // Watches a session for unfairness, going only by what the players are told.
 type Umpire {
@@ -392,6 +392,8 @@ fn Umpire.watch_fold(edit self, name: Str, along: Along) {
   } else if not answer.contains("along the edge") {
     if @waiting.is_empty() { @first_since = @session.elapsed }
     @waiting.push_unique(name)
+    place = @waiting.find(name) else panic("they're waiting")
+    expect answer.ends_with(" You are number {place + 1} in the queue.")
   }
 }
 
@@ -408,6 +410,17 @@ fn Umpire.watch(edit self, move: Move) {
   match move {
     :fold(who, along) => @watch_fold(who.name, along)
     :unfold(who) => _ = @session.send(who.name, "unfold")
+    :pass(who) => {
+      has_left = @session.send(who.name, "pass")[0] == "You leave the queue."
+      expect has_left == @waiting.has(who.name)
+      @strike_off(who.name)
+    }
+    :come_back(who) => {
+      messages = leave(edit @session.game, who.name, after(@session.elapsed))
+      @session.keep(messages)
+      @strike_off(who.name)
+      _ = join(edit @session.game, who.name, after(@session.elapsed))
+    }
     :wait(seconds) => for _ in 0..Int(seconds) % 16 {
       @session.wait(1)
       @listen()
@@ -521,6 +534,7 @@ test "a refused unfold, a try, and a fold along the edge don't join the queue" {
 
 test "with nobody in the queue, nobody is told of a turn and anyone folds at once" {
   var session = session_of(["ann", "bob"])
+  expect session.send("ann", "pass") == ["You aren't in the queue."]
   expect session.send("ann", "fold H") == ["* ann calls a fold along H|I. It lands in 5 seconds."]
   session.wait(5)
   expect session.turn_news("ann") == [] and session.turn_news("bob") == []
@@ -565,4 +579,30 @@ test "a turn passes only if the crease would have held a fold to its end, howeve
   session.wait(1)
   expect session.turn_news("bob").has(turn_has_passed) == not is_cut_short
   expect session.game.turns.queue.has("bob") == is_cut_short
+}
+
+test "a player who passes in their turn hands it on at once" {
+  var session = session_in_bobs_turn()
+  session.wait(3)
+  expect session.send("bob", "pass") == ["You leave the queue."]
+  expect session.read_lines("ann") == [your_turn]
+  expect session.send("bob", "pass") == ["You aren't in the queue."]
+  session.wait(9)
+  expect session.turn_news("ann") == [] and session.turn_news("bob") == []
+  session.wait(1)
+  expect session.turn_news("ann") == [turn_has_passed]
+}
+
+test "a player who gives up a later place leaves the turn as it was" {
+  var session = session_in_bobs_turn()
+  session.wait(3)
+  expect session.send("ann", "pass") == ["You leave the queue."]
+  session.wait(7)
+  expect session.turn_news("bob") == [turn_has_passed] and session.turn_news("ann") == []
+}
+
+test "the help leads to a page on turns" {
+  var session = session_of(["ann"])
+  expect session.send("ann", "help").join(" ").contains("help turns")
+  expect session.send("ann", "help turns").join(" ").contains("Type pass")
 }

@@ -299,6 +299,9 @@ pub fn Town.call_fold(edit self, name: Str, line: Line, way: Way, now: Monotonic
   _ = @turns.leave(name)
 }
 
+// Gives up a place in the queue, or a turn. Returns false if the player had neither.
+pub fn Town.pass(edit self, name: Str) -> Bool { @turns.leave(name) }
+
 // Returns the player whose turn to fold has just begun, if any.
 pub fn Town.begin_turn(edit self, now: MonotonicTime) -> Text? { @turns.begin(@folds, now) }
 
