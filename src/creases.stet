@@ -87,6 +87,11 @@ pub spec fn Folds.is_up_to_date(self, now: MonotonicTime) -> Bool {
   }
 }
 
+// The fold that will still be waiting at `time`, if nobody calls for anything more.
+pub spec fn Folds.call_left_at(self, time: MonotonicTime) -> Call? {
+  if @call is some(call) and time < call.lands_at { call } else { none }
+}
+
 // How the sheet will lie at `time`, if nobody calls for anything more.
 pub spec fn Folds.forecast(self, time: MonotonicTime) -> Frozen<Sheet> {
   if @creases.find_where(crease => crease.relaxes_at <= time) is some(lowest_open) {

@@ -7,6 +7,7 @@ import ./commands { Command }
 import ./creases
 import ./play { Message }
 import ./town { Town }
+import ./turns
 
 const max_outbox_size = 64 << 10  // A client that falls further behind than this is disconnected.
 const tick = 100ms
@@ -79,6 +80,8 @@ pub fn Lobby.join(edit self, edit tx: Tx, name: Str, now: MonotonicTime) -> Bool
   claim @game.folds.is_up_to_date(now) and @game.folds.paper == (old @game).folds.forecast(now)
   claim creases.keeps_forecast((old @game).folds, @game.folds, now)
   claim town.all_move_fairly(old @game, @game, now)
+  claim @game.turns.is_up_to_date(@game.folds, now) and town.keeps_turn_time(old @game, @game, now)
+  claim turns.only_time_passes((old @game).turns, @game.turns, now)
 
   @advance(edit tx, now)  // so that the newcomer is shown the town as it is
   if @outboxes.has(name) { return false }
@@ -91,6 +94,8 @@ pub fn Lobby.join(edit self, edit tx: Tx, name: Str, now: MonotonicTime) -> Bool
 
 pub fn Lobby.leave(edit self, edit tx: Tx, name: Str, now: MonotonicTime) {
   claim town.is_only_courier_changed(old @game, @game, name)
+  claim not @game.turns.queue.has(name) and town.respects_queue(old @game, @game, name, true, now)
+  claim town.keeps_turn_time(old @game, @game, now)
 
   messages = @game.edit_value(game => play.leave(edit game, name, now))
   @outboxes.remove(name)
@@ -103,6 +108,8 @@ pub fn Lobby.obey(edit self, edit tx: Tx, name: Str, command: Command, now: Mono
   claim creases.springs_no_surprise((old @game).folds, @game.folds, now)
   claim command is :fold(_) | :unfold or creases.keeps_forecast((old @game).folds, @game.folds, now)
   claim @game.has_nothing_due() and town.all_move_fairly(old @game, @game, now)
+  claim @game.turns.is_up_to_date(@game.folds, now) and town.keeps_turn_time(old @game, @game, now)
+  claim town.respects_queue(old @game, @game, name, command is :pass, now)
 
   messages = @game.edit_value(game => play.obey(edit game, name, command, now))
   @send_all(edit tx, messages)
@@ -113,6 +120,8 @@ fn Lobby.advance(edit self, edit tx: Tx, now: MonotonicTime) {
   claim @game.folds.is_up_to_date(now) and @game.folds.paper == (old @game).folds.forecast(now)
   claim creases.keeps_forecast((old @game).folds, @game.folds, now)
   claim @game.has_nothing_due() and town.all_move_fairly(old @game, @game, now)
+  claim @game.turns.is_up_to_date(@game.folds, now) and town.keeps_turn_time(old @game, @game, now)
+  claim turns.only_time_passes((old @game).turns, @game.turns, now)
 
   messages = @game.edit_value(game => play.advance(edit game, now))
   @send_all(edit tx, messages)

@@ -17,6 +17,7 @@ pub type Message = reply(name: Text, text: Text) | news(Text)
 pub fn join(edit game: Town, name: Str, now: MonotonicTime) -> List<Message> {
   proved require game.folds.is_up_to_date(now)
   claim game.folds == (old game).folds and town.all_stay_put(old game, game)
+  claim game.turns == (old game).turns
 
   game.join(name, now)
   [:reply(name, "Welcome, {name}.\n{views.layer(game, name, now)}\n{help.introduction}")]
@@ -24,6 +25,8 @@ pub fn join(edit game: Town, name: Str, now: MonotonicTime) -> List<Message> {
 
 pub fn leave(edit game: Town, name: Str, now: MonotonicTime) -> List<Message> {
   claim game.folds == (old game).folds and town.is_only_courier_changed(old game, game, name)
+  claim not game.turns.queue.has(name) and town.respects_queue(old game, game, name, true, now)
+  claim town.keeps_turn_time(old game, game, now)
 
   game.leave(name)
   begin_turn(edit game, now)
@@ -34,6 +37,14 @@ pub fn advance(edit game: Town, now: MonotonicTime) -> List<Message> {
   claim game.folds.is_up_to_date(now) and game.folds.paper == (old game).folds.forecast(now)
   claim creases.keeps_forecast((old game).folds, game.folds, now)
   claim game.has_nothing_due() and town.all_move_fairly(old game, game, now)
+  claim game.turns.is_up_to_date(game.folds, now) and town.keeps_turn_time(old game, game, now)
+  claim turns.only_time_passes((old game).turns, game.turns, now)
+  claim every name in game.turns.queue {
+    not ((old game).turns.has_run_out(name, now) and (old game).folds.is_ready_for_fold(now))
+  }
+
+  claim game.folds.call == (old game).folds.call_left_at(now)
+  claim if (old game).folds.is_up_to_date(now) { game.folds == (old game).folds }
 
   // A turn is judged before the sheet moves, by the creases that it had. A delivery can fall due
   // when a door is uncovered, and when a courier reaches one.
@@ -56,7 +67,13 @@ fn end_turn(edit game: Town, now: MonotonicTime) -> List<Message> {
 }
 
 fn move_paper(edit game: Town, now: MonotonicTime) -> List<Message> {
-  claim town.is_undisturbed(old game, game)
+  claim town.is_undisturbed(old game, game) and game.turns == (old game).turns
+  claim game.folds.call == (old game).folds.call_left_at(now)
+  claim if (old game).folds.is_up_to_date(now) { game.folds == (old game).folds }
+  claim if (old game).folds.is_ready_for_fold(now) and now != MonotonicTime.distant_future() {
+    game.folds.is_ready_for_fold(now)
+  }
+
   claim game.folds.is_up_to_date(now) and game.folds.paper == (old game).folds.forecast(now)
   claim creases.keeps_forecast((old game).folds, game.folds, now)
 
@@ -87,7 +104,8 @@ fn move_paper(edit game: Town, now: MonotonicTime) -> List<Message> {
 fn move_couriers(edit game: Town, now: MonotonicTime) -> List<Message> {
   proved require game.folds.is_up_to_date(now)  // Nobody crosses by a crease that's due to open.
   proved require game.has_nothing_due()         // Nobody walks away from a delivery.
-  claim game.folds == (old game).folds and town.all_move_fairly(old game, game, now)
+  claim game.folds == (old game).folds and game.turns == (old game).turns
+  claim town.all_move_fairly(old game, game, now)
 
   var messages = List<Message>()
   for name in game.couriers.keys() {
@@ -107,7 +125,7 @@ fn move_couriers(edit game: Town, now: MonotonicTime) -> List<Message> {
 
 fn deliver(edit game: Town) -> List<Message> {
   claim game.folds == (old game).folds and game.has_nothing_due()
-  claim town.all_stay_put(old game, game)
+  claim town.all_stay_put(old game, game) and game.turns == (old game).turns
 
   var messages = List<Message>()
   numbers = game.mail.parcels.keys()
@@ -133,6 +151,8 @@ pub fn obey(edit game: Town, name: Str, command: Command, now: MonotonicTime) ->
   claim creases.springs_no_surprise((old game).folds, game.folds, now)
   claim command is :fold(_) | :unfold or creases.keeps_forecast((old game).folds, game.folds, now)
   claim game.has_nothing_due() and town.all_move_fairly(old game, game, now)
+  claim game.turns.is_up_to_date(game.folds, now) and town.keeps_turn_time(old game, game, now)
+  claim town.respects_queue(old game, game, name, command is :pass, now)
 
   earlier = advance(edit game, now)  // so that the command never meets a town that's out of date
   answers = carry_out(edit game, name, command, now) catch refusal {
@@ -145,6 +165,13 @@ pub fn obey(edit game: Town, name: Str, command: Command, now: MonotonicTime) ->
 
     [:reply(name, reason)]
   }
+
+  prove if now != MonotonicTime.distant_future() {
+    every waiting in game.turns.queue { not game.turns.has_run_out(waiting, now) }
+  }
+
+  prove town.respects_queue(old game, game, name, command is :pass, now)
+  prove town.keeps_turn_time(old game, game, now)
 
   // A rested courier's step is taken at once, and the next turn to fold begins at once.
   earlier + answers + advance(edit game, now)
@@ -162,6 +189,13 @@ fn carry_out(edit game: Town, name: Str, command: Command, now: MonotonicTime) -
   // A command touches no other courier, and only directions touch the player's own.
   claim town.is_only_courier_changed(old game, game, name) and town.all_stay_put(old game, game)
   claim command is :step(_) | :go(_) | :stop or identical(game.couriers, (old game).couriers)
+  claim town.respects_queue(old game, game, name, command is :pass, now)
+  claim game.folds.call == (old game).folds.call
+    or ((old game).folds.call is none and game.folds.call?.lands_at == now + 5s)
+  claim game.turns.ends_at == (old game).turns.ends_at
+    or (game.turns.ends_at is none
+      and (old game).turns.queue.first() == name
+      and not game.turns.queue.has(name))
 
   reply: Text = match command {
     :step(step) => {

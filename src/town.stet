@@ -22,6 +22,10 @@ pub type Town {
   // Only calling for a fold or an unfold, and the passing of time, change the folds.
   claim every method except [call_fold, call_unfold, move_paper] { @folds == old @folds }
 
+  // Everyone in the queue is in town, so a newcomer inherits no place.
+  claim every name in @turns.queue { @couriers.has(name) }
+  claim every method except [call_fold, pass, leave, begin_turn, end_turn] { @turns == old @turns }
+
   // Only walking moves a courier, and only a delivery pays one or removes a parcel.
   claim every method except [walk] {
     every name, was in old @couriers {
@@ -258,6 +262,37 @@ pub spec fn all_move_fairly(before: Town, after: Town, now: MonotonicTime) -> Bo
   }
 }
 
+// Nobody has got ahead of anyone who was in the queue, and no fold has been called by a player who
+// wasn't ahead of them. That leaves out a player whose turn has run out, and one who has just
+// called a fold or given up their place, and the very end of the clock's range.
+pub spec fn respects_queue(
+  before: Town,
+  after: Town,
+  name: Str,
+  gives_up: Bool,
+  now: MonotonicTime,
+) -> Bool {
+  has_called = after.folds.call is not none and after.folds.call != before.folds.call
+  now == MonotonicTime.distant_future() or every waiting in before.turns.queue {
+    before.turns.has_run_out(waiting, now)
+      or (waiting == name and (gives_up or has_called))
+      or (turns.keeps_place(before.turns, after.turns, waiting)
+        and if has_called { before.turns.is_ahead(name, waiting) })
+  }
+}
+
+// A turn that's running ends when it was going to, so long as a fold could be called and its player
+// is in the queue.
+pub spec fn keeps_turn_time(before: Town, after: Town, now: MonotonicTime) -> Bool {
+  ends_at = before.turns.ends_at else return true
+  if now < ends_at
+      and before.folds.is_ready_for_fold(now)
+      and after.folds.is_ready_for_fold(now)
+      and after.turns.queue.has(before.turns.queue[0]) {
+    after.turns.ends_at == ends_at
+  }
+}
+
 // Each of these three is what one of the methods of Folds makes of `folds`, with its answer. The
 // town's methods claim to do just that, so every rule of the folds is a rule of the town.
 spec fn after_fold_call(folds: Folds, line: Line, way: Way, now: MonotonicTime) -> (Folds, Bool) {
@@ -280,11 +315,22 @@ spec fn after_advance(folds: Folds, now: MonotonicTime) -> (Folds, Change?) {
 
 // A player whose fold has to wait joins the queue.
 pub fn Town.call_fold(edit self, name: Str, line: Line, way: Way, now: MonotonicTime) {
+  require @couriers.has(name)
   claim is_undisturbed(old self, self)
   claim if (old @turns).queue.first() is some(first) and first != name {
     fails and @folds == old @folds
   } else {
     (@folds, succeeds) == after_fold_call(old @folds, line, way, now)
+  }
+
+  // A fold that's called gives up its player's place, and only one along the edge is refused
+  // without getting them one.
+  claim if succeeds {
+    not @turns.queue.has(name)
+  } else if fails Queued {
+    @turns.queue.has(name)
+  } else {
+    not @folds.paper.spans(line) and @turns == old @turns
   }
 
   if copy @turns.queue.first() is some(first) and first != name and @folds.is_ready_for_fold(now) {
