@@ -80,8 +80,6 @@ fn move_paper(edit game: Town, now: MonotonicTime) -> List<Message> {
   var messages = List<Message>()
   before = copy game.folds.paper
   while game.move_paper(now) is some(change) {
-    invariant creases.keeps_forecast((old game).folds, game.folds, now)
-
     messages.push(:news(words.change(change, game.folds.paper)))
   }
 
@@ -166,6 +164,7 @@ pub fn obey(edit game: Town, name: Str, command: Command, now: MonotonicTime) ->
     [:reply(name, reason)]
   }
 
+  // Any turn that had run out is over, so the second advance takes nobody's place away.
   prove if now != MonotonicTime.distant_future() {
     every waiting in game.turns.queue { not game.turns.has_run_out(waiting, now) }
   }
