@@ -40,6 +40,21 @@ fn main() {
   clients[0].add("go\n".bytes)
   await_text(clients[0], "You have 37 coins.")
 
+  // The whole town queues during another fold's warning, and each gets a turn in that order.
+  clients[0].add("fold D\n".bytes)
+  for i, client in clients {
+    client.add("fold 2\n".bytes)
+    await_text(client, "You are number {i + 1} in the queue.")
+  }
+
+  for i, client in clients {
+    await_text(client, "It's your turn to fold")
+    line = if i < 255 { "pass\n" } else { "fold 2\n" }
+    client.add(line.bytes)
+  }
+
+  await_text(clients[255], "calls a fold along 2|3.")
+
   for client in clients {
     client.add("go\nlook\nstack\nsheet\njobs\nwho\ntry 5\nquit\n".bytes)
   }
