@@ -1,7 +1,7 @@
 # Notes
 
 ## Open questions
-- **Should one person's several connections share a place in the queue?** Taken as no, since there are no accounts: each name has its own. So someone who queues under 30 names and then types nothing makes the next player wait for five minutes of turns. The alternative is one place for each Internet address, which would also be shared by friends behind one router.
+- **Should a plan leave time to spare?** Taken as no: it counts each move as made the instant that it can be. But the sheet moves up to a tenth of a second late, and typing takes longer. So a fold that's planned for the last moment that the crease beneath would hold it can be refused, and a walk that ends just as the sheet moves can miss its crossing. The alternative is a margin, which would sometimes hide the fastest way.
 
 ## What must always hold
 1. I cross between layers only where my street directly touches another.
@@ -14,6 +14,8 @@
 8. Nobody else can flood me with news, and so hide a warning or get me disconnected.
 9. Once I'm in the queue, nobody who wasn't ahead of me calls a fold until I've had my turn or left.
 10. Nobody can keep the turn for good.
+11. If I make a plan's moves without delay, and nobody else folds, unfolds or queues, none is refused, and I arrive, and deliver at my destination, within its seconds.
+12. However many players ask for plans, and however often, everyone's steps, folds and warnings keep their time.
 
 ## Other rules that a player would notice
 
@@ -21,7 +23,7 @@
 - A line is named by the printed grid, and a fold goes through every layer wherever that line now lies. The smaller part moves, or on a tie, the part to the table's west or north. A line along the edge of the folded sheet is refused. Any other can be folded, even if it's a crease already or the paper's own edge. Such a fold is announced by the first line that it really bends.
 - One fold can be waiting at a time. During its warning, other folds and unfolds are refused. It lands even if its caller has left.
 - While a fold is waiting, `try H` shows its fold on the sheet as it will lie once that one lands. That sheet decides the edge, and over and away for the square that the courier is on now. The distance "now" is on the present sheet.
-- With no fold waiting, `try H` shows its fold on the sheet as it lies, even if a crease is about to open and no fold could be called until it has.
+- If a crease must open before a fold can next be called, `try H` shows its fold on the sheet as it will then lie, and names the last crease to open. That goes for a waiting fold's own crease too, and the landing then isn't mentioned. Of creases that open together, the lowest is the last.
 - The first crease holds for 90 seconds, one folded through it for 60, and any further one for 30. None outlasts a crease beneath it, so they open last first.
 - Everyone is warned five seconds before a crease opens.
 - Every crease holds for at least 15 seconds. An unfold waits for that, and a fold is refused if the crease beneath would open sooner.
@@ -31,12 +33,22 @@
 - Nobody is crushed or trapped. Streets can be walked, and parcels picked up, whatever lies against them.
 
 ### Turns
+- Each name has its own place in the queue, even if one person has several.
 - A `fold` that's refused because a fold is waiting, the last crease is about to open or it's someone else's turn puts its player at the back of the queue, unless they're in it already. A refused `unfold` or `try` never does.
 - A refusal for a line along the edge changes neither the queue nor a turn. While a fold is waiting or it's someone else's turn, the line isn't looked at, so any `fold` joins the queue. The edge is looked at before a crease that's about to open.
 - Whenever a fold could be called, it's the turn of the first in the queue, who alone is told. They leave the queue by calling a fold, or when their ten seconds end.
 - If the last crease becomes too near opening during a turn, its player stays first, is told nothing, and gets a fresh ten seconds when a fold can next be called.
 - A turn's ten seconds start when its player is told, so a late server never skips anyone. Once started, they keep to their time, as the sheet does.
 - `pass` and leaving town give up a place or a turn. Whoever next takes that name inherits no place.
+
+### Plans
+- A way is any number of `wait` and `unfold`, then up to two folds, then `go`. `wait` lasts until the sheet next moves by itself, and creases that open together take one `wait`. An unfold or a fold must be one that the sheet would then accept, whoever's turn it is. `go` takes a second for each step, and must be over by the time the sheet would next move.
+- The fastest way takes the fewest seconds, rounded up. Ties go to fewer moves, then to fewer doors buried at the end, and then to the first move that differs, in this order: `wait`, `unfold`, A to P, 1 to 10, with each fold before its `away`.
+- The door must be unburied at the end only if it's the address of my parcel, however I named the place. A square that has a door is called by its address.
+- A way buries a door if that's open after its last `wait` or `unfold`, and buried after its folds. The kindest way is judged by its own waits and unfolds.
+- A plan is from where I stand, and doesn't stop me if I'm walking. At my own buried destination, it's "0 steps now".
+- Players who ask for plans are answered in rotation, one plan each, and each player's in the order asked. An answer or a refusal is for the town as it is when it's given, except that where others are bound is read as its search begins.
+- What I type after `plan` waits a quarter of a second for the answer, and then goes ahead of it. News never waits. With 100 of my plans unanswered, nothing more is read from me until one is. Those still unanswered when I leave are dropped.
 
 ### Couriers
 - A name is 1 to 16 letters or digits, in any case, and is free again when its player leaves. Coins last as long as the connection. There are no accounts, and nothing is saved.
