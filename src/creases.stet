@@ -127,6 +127,11 @@ pub fn Folds.is_ready_for_fold(self, now: MonotonicTime) -> Bool {
   now + warning + shortest_hold <= top.relaxes_at
 }
 
+// When the sheet next moves by itself, or none if it's flat and no fold has been called.
+pub fn Folds.next_move_at(self) -> MonotonicTime? {
+  if @call is some(call) { call.lands_at } else { @creases.last()?.relaxes_at }
+}
+
 // Starts the warning for a fold.
 pub fn Folds.call_fold(edit self, line: Line, way: Way, now: MonotonicTime) fails Refusal {
   claim @history() == (old self).history()

@@ -32,7 +32,7 @@ pub fn page(topic: Topic) -> Str {
       bends it behind your back instead. Either way, it lands after five seconds.
       Where two streets then lie face to face, the map shows + and you can cross.
       A door with roofs or water against it is buried, and takes no parcels.
-      While a fold is waiting, try H shows what yours would do after that one.
+      Try H looks past a fold that's waiting, and any crease that must open first.
       Squares keep their names and north stays north, however the paper lies.
       A crease opens after 90 seconds, or sooner if it's folded through others.
       """

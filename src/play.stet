@@ -4,6 +4,7 @@ import ./couriers
 import ./creases
 import ./grid { Spot }
 import ./help
+import ./outlook { Outlook }
 import ./post
 import ./routes
 import ./sheet { Sheet, Way }
@@ -211,11 +212,7 @@ fn carry_out(edit game: Town, name: Str, command: Command, now: MonotonicTime) -
       "You stop at {words.place(game.spot_of(name))}."
     }
     :fold(fold) => return call_fold(edit game, name, fold, now)
-    :preview(some(fold)) => match game.folds.call {
-      some(call) =>
-        "Once the fold along {call.line} has landed:\n" + try_fold(game, name, fold, call.paper)
-      none => try_fold(game, name, fold, game.folds.paper)
-    }
+    :preview(some(fold)) => try_fold(game, name, fold, now)
     :preview(none) => match game.folds.call {
       some(call) => views.preview(game, name, call.paper)
       none => "No fold has been called. Name a line, as in try H."
@@ -261,11 +258,19 @@ fn call_fold(edit game: Town, name: Str, fold: Fold, now: MonotonicTime) -> List
   messages
 }
 
-// What the player would get by making `fold` when the sheet lies as `paper` does.
-fn try_fold(game: Town, name: Str, fold: Fold, paper: Sheet) -> Text {
+// What the player would get by making `fold` as soon as a fold can be called.
+fn try_fold(game: Town, name: Str, fold: Fold, now: MonotonicTime) -> Text {
+  var future = Outlook { folds: game.folds, time: now }
+  heading: Text = match future.wait_until_ready() {
+    some(:folded(line)) => "Once the fold along {line} has landed:\n"
+    some(:relaxed(line)) => "Once the crease at {line} has opened:\n"
+    some(:slackening(_)) | none => ""
+  }
+
+  paper = future.folds.paper
   folded = paper.folded(fold.line, way_for(paper, game.spot_of(name), fold))
     else fail creases.Refusal.along_the_edge
-  views.preview(game, name, folded)
+  heading + views.preview(game, name, folded)
 }
 
 // For a courier who faces the table, a fold over their head goes under the sheet.

@@ -355,6 +355,64 @@ test "a fold that's tried past a waiting one goes by how the courier will then f
   expect preview == ["Once the fold along D|E has landed:"] + session.send("ann", command)
 }
 
+test "trying a fold when a crease is about to open shows it made once that has opened" {
+  var session = session_of(["ann"])
+  for line in ["take", "fold H"] { _ = session.send("ann", line) }
+  session.wait(5)
+  _ = session.send("ann", "unfold")
+  preview = session.send("ann", "try H")
+  expect preview[0] == "Once the crease at H|I has opened:"
+  expect preview.last() == "To the mill: 1 step now, and 1 step after that fold."
+}
+
+test "a try names the last crease that must open, even past a fold that's waiting" {
+  var session = session_of(["ann"])
+  _ = session.send("ann", "fold D")  // It opens at 95s.
+
+  // The second fold's crease opens 65 seconds after its call, or along with the first.
+  (called_at, tried_at, heading, earlier) = each(
+    (10, 55, "   FRONT", "D, K"),
+    (10, 56, "Once the crease at K|L has opened:", "D"),
+    (11, 57, "Once the crease at D|E has opened:", ""),
+    (70, 71, "Once the fold along K|L has landed:", "D, K"),
+    (71, 72, "Once the crease at D|E has opened:", ""),
+  )
+  session.wait(called_at)
+  _ = session.send("ann", "fold K away")
+  session.wait(tried_at - called_at)
+  _ = session.read_lines("ann")
+  preview = session.send("ann", "try 5")
+  expect preview[0].starts_with(heading)
+  expect preview.any(line => line.contains("D| E")) == earlier.contains("D")
+  expect preview.any(line => line.contains("K| L")) == earlier.contains("K")
+}
+
+test "at any time, try shows what the player gets by calling that fold as soon as they can" (
+  earlier: List<(Fold, u8, Bool)>,
+  fold: Fold,
+) {
+  var session = session_of(["ann", "bob"])
+  for (called, seconds, unfolds) in earlier.first_items(4) {
+    _ = obey(edit session.game, "ann", :fold(called), after(session.elapsed))
+    session.wait(Int(seconds) % 80)
+    if unfolds { _ = session.send("ann", "unfold") }
+  }
+
+  _ = session.read_lines("ann")
+  typed = "{fold.line}{if fold.is_away { " away" } else { "" }}"
+  preview = session.send("ann", "try {typed}")
+  while not session.game.folds.is_ready_for_fold(after(session.elapsed)) { session.wait(1) }
+  _ = session.read_lines("ann")
+  answer = session.send("ann", "fold {typed}")
+  if not answer[0].contains("calls a fold") {
+    expect preview == answer
+    return
+  }
+
+  session.wait(5)
+  expect map_in(preview) == map_in(session.send("ann", "sheet"))
+}
+
 test "a player who folds and unfolds over and over can't keep another from folding" {
   var session = session_of(["ann", "bob"]), heard = List<Text>()
   for _ in 0..110 {
