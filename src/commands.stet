@@ -1,7 +1,8 @@
 // Reads what a player types.
-import ./grid { Line, Side, Square }
+import ./grid { Line, Side, Spot, Square }
 import ./help { Topic }
 import ./routes { Step }
+import ./sheet { Sheet, Way }
 import ./streets { Address }
 
 pub const max_name_size = 16
@@ -11,6 +12,11 @@ pub type Target = destination | address(Address) | square(Square, Side?)
 
 // A fold closes over the caller's head, unless it's away from them.
 pub data Fold { line: Line, is_away: Bool }
+
+// For a courier who faces the table, a fold over their head goes under the sheet.
+pub fn Fold.way_for(self, paper: Sheet, spot: Spot) -> Way {
+  if paper.faces_up(spot) == @is_away { :under } else { :over }
+}
 
 pub type Command =
   | step(Step)

@@ -2,7 +2,7 @@
 import ./grid { Line }
 import ./sheet { Sheet, Way }
 
-const warning = 5s
+pub const warning = 5s
 const shortest_hold = 15s  // Nobody can take a shortcut away before it has been open this long.
 
 // A thicker fold springs back sooner.

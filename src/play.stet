@@ -7,7 +7,6 @@ import ./help
 import ./outlook { Outlook }
 import ./post
 import ./routes
-import ./sheet { Sheet, Way }
 import ./town { Town }
 import ./turns
 import ./views
@@ -241,7 +240,7 @@ fn carry_out(edit game: Town, name: Str, command: Command, now: MonotonicTime) -
 }
 
 fn call_fold(edit game: Town, name: Str, fold: Fold, now: MonotonicTime) -> List<Message> {
-  game.call_fold(name, fold.line, way_for(game.folds.paper, game.spot_of(name), fold), now)
+  game.call_fold(name, fold.line, fold.way_for(game.folds.paper, game.spot_of(name)), now)
   call = game.folds.call else panic("a fold has just been called")
   left = words.until(call.lands_at, now)
   var messages: List<Message> = [
@@ -268,14 +267,9 @@ fn try_fold(game: Town, name: Str, fold: Fold, now: MonotonicTime) -> Text {
   }
 
   paper = future.folds.paper
-  folded = paper.folded(fold.line, way_for(paper, game.spot_of(name), fold))
+  folded = paper.folded(fold.line, fold.way_for(paper, game.spot_of(name)))
     else fail creases.Refusal.along_the_edge
   heading + views.preview(game, name, folded)
-}
-
-// For a courier who faces the table, a fold over their head goes under the sheet.
-fn way_for(paper: Sheet, spot: Spot, fold: Fold) -> Way {
-  if paper.faces_up(spot) == fold.is_away { :under } else { :over }
 }
 
 fn spot_for(game: Town, name: Str, target: Target) -> Spot {

@@ -63,6 +63,10 @@ pub fn is_buried(paper: Sheet, address: Address) -> Bool {
   paper.against(address.door()) is some(cover) and not is_street(cover)
 }
 
+pub fn buried_doors(paper: Sheet) -> List<Address> {
+  Address.all.filter(address => is_buried(paper, address))
+}
+
 // A shortcut never buries the place that it leads to.
 pub proof fn shortcut_leaves_its_door_open(paper: Sheet, from: Spot, address: Address) {
   claim if after_step(paper, from, :cross) == address.door() and is_street(from) {
@@ -75,17 +79,17 @@ fn index_of(spot: Spot) -> Size { Int(spot.side) * square_count + spot.square.in
 // Where a courier can get to from `start`, with the last step of a shortest route to each spot.
 pub type Reach { start: Spot, reached_by: List<(Spot, Step)?> }
 
-// A breadth-first search of the streets, crossings included.
-pub fn explore(paper: Sheet, start: Spot) -> Reach {
+// A breadth-first search of the streets, crossings included, as far as `max_steps` away.
+pub fn explore(paper: Sheet, start: Spot, max_steps: Int = Int.max_value()) -> Reach {
   var reached_by: List<(Spot, Step)?> = List.filled(2 * square_count, none)
-  var frontier = Deque<Spot>()
-  frontier.push_back(start)
-  while frontier.pop_front() is some(spot) {
+  var frontier = Deque<(Spot, Int)>()
+  frontier.push_back((start, 0))
+  while frontier.pop_front() is some((spot, steps)) and steps < max_steps {
     for step in Step.all {
       next = after_step(paper, spot, step) else continue
       if next == start or reached_by[index_of(next)] is not none { continue }
       reached_by[index_of(next)] = (spot, step)
-      frontier.push_back(next)
+      frontier.push_back((next, steps + 1))
     }
   }
 

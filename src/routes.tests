@@ -50,6 +50,12 @@ test "a letter fold joins the two sides" {
   expect find(paper, front("A1"), back("A1")) is not none
 }
 
+test "a search goes as far as its limit, and no further" {
+  expect explore(sheet.flat(), front("A1"), 37).route_to(front("P1"))?.size == 37
+  expect explore(sheet.flat(), front("A1"), 36).route_to(front("P1")) is none
+  expect explore(sheet.flat(), front("A1"), 0).route_to(front("A1")) == []
+}
+
 // The number of steps to each spot, found by improving guesses until none gets better.
 fn distances_from(paper: Sheet, start: Spot) -> Map<Spot, Int> {
   var distances = Map.of_pairs([(start, 0)])

@@ -173,7 +173,7 @@ pub fn flattened(game: Town, viewer: Str, now: MonotonicTime) -> Text {
 pub fn preview(game: Town, viewer: Str, paper: Sheet) -> Text {
   scene = Scene { game, paper, viewer }
   var lines = scene.both_sides()
-  buried = streets.Address.all.filter(address => routes.is_buried(paper, address))
+  buried = routes.buried_doors(paper)
   names = buried.map(address => "the {address}").join(", ")
   lines.push(
     "After that fold, these would be buried: {if buried.is_empty() { "none" } else { names }}."

@@ -1,0 +1,114 @@
+// Finds the waits, unfolds and folds that get a courier somewhere soonest.
+import ./commands { Fold }
+import ./creases
+import ./grid { Line, Spot }
+import ./outlook { Move, Outlook }
+import ./routes
+import ./streets { Address }
+
+const max_folds = 2
+
+const lines: List<Line> = List.filled_by(grid.width, column => Line.after_column(column))
+  + List.filled_by(grid.height, row => Line.after_row(row))
+
+// These are in the order that settles ties.
+const pauses: List<Move> = [:wait, :unfold]
+
+const folds: List<Move> =
+  lines.flat_map(line => [false, true].map(is_away => Move.fold(Fold { line, is_away })))
+
+const all_moves: List<Move> = pauses + folds
+
+// `delivers_to` is the address at `to`, if that's where the courier's parcel is for.
+pub data Errand { from: Spot, to: Spot, delivers_to: Address? }
+
+// A way to get there: the moves that are made standing still, and then a walk of so many steps.
+pub data Itinerary {
+  moves: List<Move>,
+  steps: Size,
+  seconds: Int,
+  buried: List<Address>,  // the doors that are buried at the end
+}
+
+// The moves of a way so far, and where they lead. `seconds` is how long they take, rounded up.
+data Draft { moves: List<Move>, future: Outlook, seconds: Int }
+
+fn order_of(moves: [Move]) -> List<Size> {
+  moves.map(move => all_moves.find(move) else panic("every move is listed"))
+}
+
+fn Itinerary.rank(self) -> (Int, Int, Int, List<Size>) {
+  (@seconds, @moves.size, @buried.size, order_of(@moves))
+}
+
+fn Draft.rank(self) -> (Int, Int, List<Size>) { (@seconds, @moves.size, order_of(@moves)) }
+
+fn Draft.then(self, move: Move, errand: Errand, now: MonotonicTime) -> Draft? {
+  future = try @future.after(move, errand.from)
+  Draft { moves: @moves + [move], future, seconds: (future.time - now).round_up(1s).seconds() }
+}
+
+// Ends the way with its walk, at a second a step. Returns none if that can't be over by the time
+// the sheet moves again, or if the whole way would take more than `max_seconds`.
+fn Draft.finish(self, errand: Errand, max_seconds: Int) -> Itinerary? {
+  paper = @future.folds.paper
+  if errand.delivers_to is some(address) and routes.is_buried(paper, address) { return none }
+
+  var max_steps = max_seconds - @seconds
+  if max_steps < 0 { return none }
+  if @future.folds.next_move_at() is some(moves_at) {
+    max_steps = min(max_steps, (moves_at - @future.time).seconds())
+  }
+
+  steps = try routes.explore(paper, errand.from, max_steps).route_to(errand.to)?.size
+  Itinerary { moves: @moves, steps, seconds: @seconds + steps, buried: routes.buried_doors(paper) }
+}
+
+// Any folds and walk that can follow `other` can follow this too, and make a better way.
+fn Draft.outdoes(self, other: Draft) -> Bool {
+  @future.time <= other.future.time
+    and @rank() < other.rank()
+    and @future.folds == other.future.folds
+}
+
+// The runs of waits and unfolds that the fastest way could begin with, soonest first.
+fn openings(start: Outlook, errand: Errand) -> List<Draft> {
+  var drafts: List<Draft> = [Draft { moves: [], future: start, seconds: 0 }], done = 0
+  while done < drafts.size {
+    drafts += pauses.filter_map(move => drafts[done].then(move, errand, start.time))
+    done += 1
+  }
+
+  drafts
+    .filter(draft => not drafts.any(other => other.outdoes(draft)))
+    .sorted_by(draft => draft.seconds)
+}
+
+fn seconds_of(best: Itinerary?) -> Int { best?.seconds else Int.max_value() }
+
+fn keep_if_better(edit best: Itinerary?, draft: Draft, errand: Errand) {
+  way = draft.finish(errand, seconds_of(best)) else return
+  if best is some(rival) and rival.rank() < way.rank() { return }
+  best = way
+}
+
+// Ways with fewer folds are tried first. There are far fewer of them, and the best way so far cuts
+// short the search for each of the rest.
+pub fn fastest(start: Outlook, errand: Errand) -> Itinerary? {
+  var best: Itinerary? = none, drafts = Deque<(Draft, Int)>()
+  for draft in openings(start, errand) {
+    keep_if_better(edit best, draft, errand)
+    drafts.push_back((draft, max_folds))
+  }
+
+  while drafts.pop_front() is some((draft, folds_left)) {
+    if draft.seconds + creases.warning.seconds() > seconds_of(best) { continue }
+    for fold in folds {
+      next = draft.then(fold, errand, start.time) else continue
+      keep_if_better(edit best, next, errand)
+      if folds_left > 1 { drafts.push_back((next, folds_left - 1)) }
+    }
+  }
+
+  best
+}
