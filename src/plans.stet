@@ -4,6 +4,7 @@ import ./creases
 import ./grid { Line, Spot }
 import ./outlook { Move, Outlook }
 import ./routes
+import ./sheet { Sheet }
 import ./streets { Address }
 
 const max_folds = 2
@@ -27,11 +28,23 @@ pub data Itinerary {
   moves: List<Move>,
   steps: Size,
   seconds: Int,
-  buried: List<Address>,  // the doors that are buried at the end
+  buried: List<Address>,        // the doors that are buried at the end
+  newly_buried: List<Address>,  // those of them that were open before its folds
 }
 
+// `wanted` has the doors that other couriers are carrying parcels to.
+pub data Question { start: Outlook, errand: Errand, wanted: List<Address> }
+
+// `harmed` has the wanted doors that the fastest way buries. If there are any, `kindest` is the
+// fastest way that buries no wanted door, or none if they all do.
+pub data Advice { fastest: Itinerary, harmed: List<Address>, kindest: Itinerary? }
+
 // The moves of a way so far, and where they lead. `seconds` is how long they take, rounded up.
-data Draft { moves: List<Move>, future: Outlook, seconds: Int }
+data Draft { moves: List<Move>, future: Outlook, seconds: Int, before_folds: Frozen<Sheet> }
+
+fn Draft.new(start: Outlook) -> Draft {
+  Draft { moves: [], future: start, seconds: 0, before_folds: start.folds.paper }
+}
 
 fn order_of(moves: [Move]) -> List<Size> {
   moves.map(move => all_moves.find(move) else panic("every move is listed"))
@@ -45,7 +58,13 @@ fn Draft.rank(self) -> (Int, Int, List<Size>) { (@seconds, @moves.size, order_of
 
 fn Draft.then(self, move: Move, errand: Errand, now: MonotonicTime) -> Draft? {
   future = try @future.after(move, errand.from)
-  Draft { moves: @moves + [move], future, seconds: (future.time - now).round_up(1s).seconds() }
+  seconds = (future.time - now).round_up(1s).seconds()
+  before_folds = if move is :fold(_) { @before_folds } else { future.folds.paper }
+  Draft { moves: @moves + [move], future, seconds, before_folds }
+}
+
+fn Draft.buries(self, door: Address) -> Bool {
+  routes.is_buried(@future.folds.paper, door) and not routes.is_buried(@before_folds, door)
 }
 
 // Ends the way with its walk, at a second a step. Returns none if that can't be over by the time
@@ -61,7 +80,9 @@ fn Draft.finish(self, errand: Errand, max_seconds: Int) -> Itinerary? {
   }
 
   steps = try routes.explore(paper, errand.from, max_steps).route_to(errand.to)?.size
-  Itinerary { moves: @moves, steps, seconds: @seconds + steps, buried: routes.buried_doors(paper) }
+  buried = routes.buried_doors(paper)
+  newly_buried = buried.filter(door => @buries(door))
+  Itinerary { moves: @moves, steps, seconds: @seconds + steps, buried, newly_buried }
 }
 
 // Any folds and walk that can follow `other` can follow this too, and make a better way.
@@ -73,7 +94,7 @@ fn Draft.outdoes(self, other: Draft) -> Bool {
 
 // The runs of waits and unfolds that the fastest way could begin with, soonest first.
 fn openings(start: Outlook, errand: Errand) -> List<Draft> {
-  var drafts: List<Draft> = [Draft { moves: [], future: start, seconds: 0 }], done = 0
+  var drafts: List<Draft> = [Draft(start)], done = 0
   while done < drafts.size {
     drafts += pauses.filter_map(move => drafts[done].then(move, errand, start.time))
     done += 1
@@ -92,9 +113,9 @@ fn keep_if_better(edit best: Itinerary?, draft: Draft, errand: Errand) {
   best = way
 }
 
-// Ways with fewer folds are tried first. There are far fewer of them, and the best way so far cuts
-// short the search for each of the rest.
-pub fn fastest(start: Outlook, errand: Errand) -> Itinerary? {
+// The fastest way that buries none of `spared`. Ways with fewer folds are tried first. There are
+// far fewer of them, and the best way so far cuts short the search for each of the rest.
+fn fastest(start: Outlook, errand: Errand, spared: [Address] = []) -> Itinerary? {
   var best: Itinerary? = none, drafts = Deque<(Draft, Int)>()
   for draft in openings(start, errand) {
     keep_if_better(edit best, draft, errand)
@@ -105,10 +126,19 @@ pub fn fastest(start: Outlook, errand: Errand) -> Itinerary? {
     if draft.seconds + creases.warning.seconds() > seconds_of(best) { continue }
     for fold in folds {
       next = draft.then(fold, errand, start.time) else continue
+      if spared.any(door => next.buries(door)) { continue }  // No later fold could uncover it.
       keep_if_better(edit best, next, errand)
       if folds_left > 1 { drafts.push_back((next, folds_left - 1)) }
     }
   }
 
   best
+}
+
+pub fn advise(question: Question) -> Advice {
+  Question { start, errand, wanted } = question
+  way = fastest(start, errand) else panic("two folds of the flat sheet lead anywhere")
+  harmed = way.newly_buried.filter(door => wanted.has(door))
+  kindest = if harmed.is_empty() { none } else { fastest(start, errand, wanted) }
+  Advice { fastest: way, harmed, kindest }
 }

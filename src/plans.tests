@@ -63,6 +63,23 @@ test "a fold is planned up to the last moment that the crease beneath would hold
   )
 }
 
+test "a kinder way is looked for only if the fastest buries a door that's wanted" {
+  start = outlook_after([])
+  errand = from_bakery(Address.theatre.door())
+  advice = advise(Question { start, errand, wanted: [:mill, :inn] })
+  expect_way(advice.fastest, 11, ["fold E"], 6)
+  expect advice.harmed == [:inn]
+  expect_way(advice.kindest, 16, ["fold 5 away", "fold E"], 6)
+  expect advise(Question { start, errand, wanted: [:mill] })
+    == Advice { fastest: advice.fastest, harmed: [], kindest: none }
+}
+
+test "a door that was buried before a way's folds isn't held against it" {
+  start = outlook_after(["fold N"])
+  advice = advise(Question { start, errand: from_bakery(front("P1")), wanted: [:mill] })
+  expect advice.fastest.buried.has(:mill) and advice.harmed == []
+}
+
 // A slow model of the ticket's rules, which keeps its own times and tries every way there is.
 data Layer { made: Duration, opens: Duration, before: Frozen<Sheet> }
 
@@ -120,18 +137,24 @@ fn Model.make(edit self, move: Move, spot: Spot) -> Bool {
   true
 }
 
+// Whether the door was buried before the last so many folds.
+fn Model.buried_before(self, fold_count: Size, door: Address) -> Bool {
+  routes.is_buried(@layers[@layers.size - fold_count].before, door)
+}
+
 // Adds every way that begins with `moves`, in the order that settles ties.
 fn Model.add_ways(self, edit ways: List<Itinerary>, moves: List<Move>, errand: Errand) {
+  made = moves.count(move => move is :fold(_))
   if routes.find(@paper, errand.from, errand.to) is some(route) {
     ends = @now + 1s * route.size
     buried = Address.all.filter(address => routes.is_buried(@paper, address))
     if ends <= (@next_move() else forever) and not buried.any(door => door == errand.delivers_to) {
       seconds = ends.micros().ceil_div(1_000_000)
-      ways.push(Itinerary { moves, steps: route.size, seconds, buried })
+      newly_buried = buried.filter(door => made > 0 and not @buried_before(made, door))
+      ways.push(Itinerary { moves, steps: route.size, seconds, buried, newly_buried })
     }
   }
 
-  made = moves.count(move => move is :fold(_))
   if made == 2 { return }
   var choices: List<Move> = if made == 0 { [:wait, :unfold] } else { [] }
   for name in "A B C D E F G H I J K L M N O P 1 2 3 4 5 6 7 8 9 10".words() {
@@ -190,7 +213,13 @@ test "the search agrees with a model that tries every way" {
   start = drawn_outlook(edit rng)
   errand = drawn_errand(edit rng)
   Model.of(start).add_ways(edit ways, [], errand)
-  expect fastest(start, errand) == best_of(ways)
+  way = best_of(ways) else panic("the model found no way")
+  for wanted in [Address.all.filter(_ => rng.below(3) == 0), Address.all.filter(_ => true)] {
+    harmed = way.newly_buried.filter(door => wanted.has(door))
+    kind = ways.filter(other => not other.newly_buried.any(door => wanted.has(door)))
+    kindest = if harmed.is_empty() { none } else { best_of(kind) }
+    expect advise(Question { start, errand, wanted }) == Advice { fastest: way, harmed, kindest }
+  }
 }
 
 // Waiting always brings the sheet flat, so this shows that there's always a way.
