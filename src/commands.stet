@@ -21,6 +21,7 @@ pub fn Fold.way_for(self, paper: Sheet, spot: Spot) -> Way {
 pub type Command =
   | step(Step)
   | go(Target)
+  | plan(Target)
   | stop
   | fold(Fold)
   | preview(Fold?)  // With none, it shows the fold that has been called.
@@ -52,9 +53,8 @@ pub fn parse(line: [u8]) -> Command? {
     ["s" | "south"] => :step(:south)
     ["w" | "west"] => :step(:west)
     ["x" | "cross"] => :step(:cross)
-    ["go"] => :go(:destination)
-    ["go", place] => :go(try parse_target(place))
-    ["go", square, side] => :go(:square(try grid.parse_square(square), try Side.from_name(side)))
+    ["go", ..] => :go(try parse_target(words[1..]))
+    ["plan", ..] => :plan(try parse_target(words[1..]))
     ["stop"] => :stop
     ["fold", ..] => :fold(try parse_fold(words[1..]))
     ["try"] => :preview(none)
@@ -84,8 +84,17 @@ fn parse_fold(words: [Str]) -> Fold? {
   }
 }
 
+fn parse_target(words: [Str]) -> Target? {
+  match words {
+    [] => :destination
+    [place] => parse_place(place)
+    [square, side] => :square(try grid.parse_square(square), try Side.from_name(side))
+    else => none
+  }
+}
+
 // An address can be shortened, even to the initial that's on the map.
-fn parse_target(word: Str) -> Target? {
+fn parse_place(word: Str) -> Target? {
   if grid.parse_square(word) is some(square) { return :square(square, none) }
   :address(try Address.all.first_where(address => address.name.starts_with(word)))
 }
@@ -101,6 +110,9 @@ expect parse(each("x", "cross")) == :step(:cross)
 expect parse(each("go mill", "go M")) == :go(:address(:mill))
 expect parse("go m1") == :go(:square(Square { column: 12, row: 0 }, none))
 expect parse("go m1 back") == :go(:square(Square { column: 12, row: 0 }, :back))
+expect parse("plan") == :plan(:destination)
+expect parse("plan m1 back") == :plan(:square(Square { column: 12, row: 0 }, :back))
+expect parse(each("plan moon", "plan mill back", "plan m1 back now")) is none
 expect parse("fold 4 away") == :fold(Fold { line: :after_row(3), is_away: true })
 expect parse("take 7") == :pick_up(7)
 expect parse(each("take it", "take 99999999999999999999")) is none

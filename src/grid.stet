@@ -38,6 +38,14 @@ pub Square is Shown {
   fn text(self) -> Text { "{column_name(@column)}{@row + 1}" }
 }
 
+// The shortest name of a line, which is that of the column or row before it.
+pub fn Line.short_name(self) -> Text {
+  match self {
+    :after_column(column) => column_name(column)
+    :after_row(row) => "{row + 1}"
+  }
+}
+
 pub Line is Shown {
   fn text(self) -> Text {
     match self {
@@ -76,6 +84,8 @@ expect parse_square(each("", "c", "4", "q1", "a0", "a11", "a99999999999999999999
 expect parse_line(each("d", "D|E")) == :after_column(3)
 expect parse_line(each("4", "4|5")) == :after_row(3)
 expect parse_line(each("", "q", "0", "11", "d|f", "d|", "d4")) is none
+
+test "a line's short name reads back" (line: Line) { expect parse_line(line.short_name()) == line }
 
 test "a square's name reads back, and its index finds it" (square: Square) {
   expect parse_square(square.text()) == square

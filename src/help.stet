@@ -1,9 +1,9 @@
 // What a newcomer needs to know.
 
 pub const introduction = "Carry parcels between addresses, and fold the town to shorten the way.\n"
-  + "To begin, type take and then try H. Type help for all the commands."
+  + "To begin, type take, and then plan to find your way. Type help for all the commands."
 
-pub type Topic = commands | folds | turns | sides
+pub type Topic = commands | folds | plans | turns | sides
 
 pub fn page(topic: Topic) -> Str {
   match topic {
@@ -14,6 +14,7 @@ pub fn page(topic: Topic) -> Str {
       n e s w      walk a square, which takes a second
       cross        step onto the street that touches yours
       go [PLACE]   head for your parcel's address, or as in: go mill, go C3, go C3 back
+      plan [PLACE] find the folds that get you there soonest, for any place that go takes
       stop         stand still
       jobs         the parcels that are waiting
       take [N]     pick up a parcel, which is delivered when you reach its door
@@ -24,7 +25,7 @@ pub fn page(topic: Topic) -> Str {
       pass         give up your turn to fold, or your place in the queue
       who          everyone in town, and their coins
       quit         leave town
-      There's more in help folds, help turns and help sides.
+      There's more in help folds, help plans, help turns and help sides.
       """
     :folds => """
       Fold H folds the sheet between columns H and I, and fold 5 between rows 5
@@ -36,6 +37,15 @@ pub fn page(topic: Topic) -> Str {
       Squares keep their names and north stays north, however the paper lies.
       A crease opens after 90 seconds, or sooner if it's folded through others.
       """
+    :plans => """
+      Plan finds the fastest way to your parcel's address, and plan mill or plan C3
+      to another place. It changes nothing, needs no turn, and only you see it.
+      Stand still, make its first move at once, and make each of the others as soon
+      as the sheet has moved. For wait, type nothing until the waiting fold lands or
+      a crease opens. For go, name the same place that you gave to plan.
+      If its folds would bury where another courier is bound, you're also shown the
+      kindest way, which is the fastest that doesn't.
+      """
     :turns => """
       With nobody in the queue, anyone can fold at once. If your fold is refused
       because another is waiting, the last crease is about to open, or it's someone
@@ -43,7 +53,7 @@ pub fn page(topic: Topic) -> Str {
       you're told, and have 10 seconds to call one along any line. After that, or
       once you've called it, you're out of the queue. If the last crease gets too
       near opening in your turn, you stay first, and get a fresh 10 seconds later.
-      Type pass to give up your place or your turn. Unfold and try need no turn.
+      Type pass to give up your place or your turn. Unfold, try and plan need no turn.
       """
     :sides => """
       No street leads round the paper's edge, and one fold only brings a side
@@ -51,6 +61,7 @@ pub fn page(topic: Topic) -> Str {
       one flap lands on the outside of the other. For example, stand anywhere from
       column E to K of the flat sheet, and type fold D. When that has landed, type
       fold K. After that one lands, go will find a way through.
+      Or type plan, which finds the fastest pair of folds from where you stand.
       """
   }
 }

@@ -5,8 +5,10 @@ import ./creases
 import ./grid { Spot }
 import ./help
 import ./outlook { Outlook }
+import ./plans { Errand, Question }
 import ./post
 import ./routes
+import ./streets
 import ./town { Town }
 import ./turns
 import ./views
@@ -206,6 +208,10 @@ fn carry_out(edit game: Town, name: Str, command: Command, now: MonotonicTime) -
       steps = game.head_for(name, goal)
       "You set out for {words.place(goal)}: {words.distance(steps)}."
     }
+    :plan(target) => {
+      question = question_for(game, name, target, now)
+      views.plan(game, name, question.errand.to, plans.advise(question))
+    }
     :stop => {
       game.stop(name)
       "You stop at {words.place(game.spot_of(name))}."
@@ -270,6 +276,24 @@ fn try_fold(game: Town, name: Str, fold: Fold, now: MonotonicTime) -> Text {
   folded = paper.folded(fold.line, fold.way_for(paper, game.spot_of(name)))
     else fail creases.Refusal.along_the_edge
   heading + views.preview(game, name, folded)
+}
+
+// All that a plan depends on. It's refused as `go` is, except at the player's own destination,
+// which must be buried if they're standing there with its parcel.
+fn question_for(game: Town, name: Str, target: Target, now: MonotonicTime) -> Question {
+  (from, to) = (game.spot_of(name), spot_for(game, name, target))
+  destination = game.parcel_of(name)?.to
+  delivers_to = if destination?.door() == to { destination } else { none }
+  if not streets.is_street(to) { fail couriers.Refusal.not_a_street }
+  if from == to and delivers_to is none { fail couriers.Refusal.already_there }
+
+  var wanted = List<streets.Address>()
+  for _, parcel in game.mail.parcels {
+    if parcel.whereabouts is :carried(carrier) and carrier != name { wanted.push_unique(parcel.to) }
+  }
+
+  start = Outlook { folds: game.folds, time: now }
+  Question { start, errand: Errand { from, to, delivers_to }, wanted }
 }
 
 fn spot_for(game: Town, name: Str, target: Target) -> Spot {

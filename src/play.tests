@@ -664,3 +664,183 @@ test "the help leads to a page on turns" {
   expect session.send("ann", "help").join(" ").contains("help turns")
   expect session.send("ann", "help turns").join(" ").contains("Type pass")
 }
+
+const ask_again = "Others are waiting to fold, so ask again in your turn."
+
+// Asks for a plan, and returns just its answer.
+fn Session.plan(edit self, name: Str, place: Str = "") -> List<Text> {
+  _ = @read_lines(name)
+  @send(name, "plan {place}")
+}
+
+test "a plan is refused as go is" {
+  var session = session_of(["ann"])
+  expect session.plan("ann") == ["You have no parcel. Type jobs to find one."]
+  expect session.plan("ann", each("bakery", "a1")) == ["You are there already."]
+  expect session.plan("ann", "B2") == ["There's no street there."]
+}
+
+test "a plan names its place, and a short trip is just a walk" {
+  var session = session_of(["ann"])
+  expect session.plan("ann", "c1")
+    == ["To C1 on the front: 2 steps now.", "Fastest, 2 seconds: go (2 steps)."]
+  expect session.plan("ann", each("mill", "p1", "p1 front"))[0] == "To the mill: 37 steps now."
+}
+
+test "a plan finds the fold that delivers a parcel, and nobody else sees it" {
+  var session = session_of(["ann", "bob"])
+  _ = session.send("ann", "take")
+  before = copy session.game.folds
+  expect session.plan("ann")
+    == ["To the mill: 37 steps now.", "Fastest, 6 seconds: fold H, go (1 step)."]
+  expect session.read_lines("bob") == [] and session.game.folds == before
+  _ = session.send("ann", "fold H")
+  session.wait(5)
+  expect session.send("ann", "go").has("You have 37 coins.")
+}
+
+test "a plan finds the two folds that lead to the other side" {
+  var session = session_of(["ann"])
+  expect session.plan("ann", "glasshouse")
+    == ["To the glasshouse: no way now.", "Fastest, 12 seconds: fold 1 away, fold 5, go (2 steps)."]
+  for line in ["fold 1 away", "fold 5"] {
+    _ = session.send("ann", line)
+    session.wait(5)
+  }
+
+  _ = session.send("ann", "go glasshouse")
+  session.wait(2)
+  expect session.game.spot_of("ann") == helpers.back("A10")
+}
+
+test "a plan that would bury where another is bound comes with a kinder one" {
+  var session = session_of(["ann", "bob", "cy"])
+  fastest: List<Text> = [
+    "To the theatre: 44 steps now.",
+    "Fastest, 11 seconds: fold E, go (6 steps).",
+  ]
+  expect session.plan("ann", "theatre") == fastest
+  _ = session.send("cy", "take")
+  expect session.plan("ann", "theatre")
+    == fastest + [
+      "It would bury where others are bound: the inn.",
+      "Kindest, 16 seconds: fold 5 away, fold E, go (6 steps).",
+    ]
+  expect session.plan("ann", "chapel").last() == "Kindest, 12 seconds: go (12 steps)."
+}
+
+test "a player's own parcel doesn't count as another's" {
+  var session = session_of(["ann", "bob", "cy"])
+  for line in ["take", "go bakery"] { _ = session.send("cy", line) }
+  session.wait(12)
+  expect session.plan("cy", "theatre")[1..] == ["Fastest, 11 seconds: fold E, go (6 steps)."]
+}
+
+test "a plan can wait for the fold that has been called, and asking doesn't join the queue" {
+  var session = session_of(["ann"])
+  (fold, way) = each(
+    ("fold H", "Fastest, 6 seconds: wait, go (1 step)."),
+    ("fold 5", "Fastest, 26 seconds: wait, go (21 steps)."),
+  )
+  for line in ["take", fold] { _ = session.send("ann", line) }
+  session.elapsed += each(0ms, 500ms)
+  expect session.plan("ann") == ["To the mill: 37 steps now.", way]
+  expect session.send("ann", "pass") == ["You aren't in the queue."]
+}
+
+test "a plan uncovers a door only to deliver there, and says if others are waiting to fold" {
+  var session = session_of(["ann", "bob"])
+  _ = session.send("ann", "fold N")
+  queued = each(none, some("ann"), some("bob"))
+  if queued is some(name) { _ = session.send(name, "fold 5") }
+  session.wait(5)
+  session.elapsed += each(0ms, 500ms)
+  ending: List<Text> = if queued == "bob" { [ask_again] } else { [] }
+  expect session.plan("ann", "mill")[1..] == ["Fastest, 14 seconds: fold F, go (9 steps)."] + ending
+  _ = session.send("ann", "take")
+  expect session.plan("ann", each("", "mill", "p1"))[1..]
+    == ["Fastest, 21 seconds: unfold, fold H, go (1 step)."] + ending
+  expect session.plan("ann", "c1")[1..] == ["Fastest, 2 seconds: go (2 steps)."]
+  if queued == "bob" {
+    expect session.send("ann", "fold 5")[0].starts_with("It's bob's turn")
+  }
+}
+
+test "a plan uses a crease that's about to open, while it lasts" {
+  var session = session_of(["ann"])
+  for line in ["take", "fold H"] { _ = session.send("ann", line) }
+  session.wait(5)
+  _ = session.send("ann", "unfold")
+  expect session.plan("ann") == ["To the mill: 1 step now.", "Fastest, 1 second: go (1 step)."]
+}
+
+test "a courier at their own buried destination is told how to uncover it" {
+  var session = session_of(["ann"])
+  for line in ["take", "fold L", "go"] { _ = session.send("ann", line) }
+  (seconds, way) = each((60, "Fastest, 5 seconds: unfold."), (92, "Fastest, 3 seconds: wait."))
+  session.wait(seconds)
+  expect session.plan("ann") == ["To the mill: 0 steps now.", way]
+}
+
+test "the welcome, the help and a go that finds no way all point to plan" {
+  var session = session_of([])
+  session.unread["ann"] = []
+  welcome = join(edit session.game, "ann", after(0s))
+  session.keep(welcome)
+  expect session.read_lines("ann").last()?.contains("plan") == true
+  for line in ["help", "help plans", "help sides", "go forge"] {
+    expect session.send("ann", line).join(" ").contains("plan")
+  }
+}
+
+// Lets time pass in ticks, as the server does, until the sheet has moved.
+fn Session.wait_for_sheet(edit self) {
+  before = copy @game.folds.paper
+  while @game.folds.paper == before { @tick() }
+}
+
+fn Session.tick(edit self) {
+  @elapsed += 100ms
+  messages = advance(edit @game, after(@elapsed))
+  @keep(messages)
+}
+
+// Ann does just what a line of her plan says.
+fn Session.follow(edit self, line: Str, place: Str, goal: Spot) {
+  words = line.words().list()
+  deadline = @elapsed + 1s * (words[1].to_int() else panic("the line gives no time"))
+  for move in words[3..].join(" ").trim_suffix(".").split_text(", ") {
+    _ = @read_lines("ann")
+    if move.starts_with("go") {
+      expect @send("ann", "go {place}")[0].ends_with(": {move[4..move.size - 1]}.")
+    } else {
+      if move != "wait" { expect @send("ann", move)[0].starts_with("* ann ") }
+      @wait_for_sheet()
+    }
+  }
+
+  while @elapsed < deadline { @tick() }
+  expect @game.spot_of("ann") == goal
+}
+
+test "a player who follows a plan is refused nothing, and arrives and delivers in its time" (
+  earlier: List<(Fold, u8, Bool)>,
+  to: streets.Address?,
+  is_kind: Bool,
+) {
+  var session = session_of(["ann", "bob", "cy", "di"])
+  for name in ["ann", "bob", "cy", "di"] { _ = session.send(name, "take") }
+  for (called, half_seconds, unfolds) in earlier.first_items(5) {
+    _ = obey(edit session.game, "bob", :fold(called), after(session.elapsed))
+    session.elapsed += 500ms * Int(half_seconds)
+    if unfolds { _ = session.send("bob", "unfold") }
+    _ = session.send("bob", "pass")
+  }
+
+  if to == :bakery { return }  // She's there already.
+  place = to?.name else ""
+  goal = to else streets.Address.mill
+  answer = session.plan("ann", place)
+  session.follow(if is_kind { answer[answer.size - 1] } else { answer[1] }, place, goal.door())
+  if goal == :mill { expect session.game.couriers["ann"].coins == 37 }
+}

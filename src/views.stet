@@ -1,5 +1,6 @@
 // What a player can look at: their own layer, their stack, the flattened sheet, and two lists.
 import ./grid { Line, Side, Spot, Square }
+import ./plans { Advice }
 import ./routes
 import ./sheet { Sheet }
 import ./streets
@@ -174,7 +175,7 @@ pub fn preview(game: Town, viewer: Str, paper: Sheet) -> Text {
   scene = Scene { game, paper, viewer }
   var lines = scene.both_sides()
   buried = routes.buried_doors(paper)
-  names = buried.map(address => "the {address}").join(", ")
+  names = words.doors(buried)
   lines.push(
     "After that fold, these would be buried: {if buried.is_empty() { "none" } else { names }}."
   )
@@ -182,6 +183,27 @@ pub fn preview(game: Town, viewer: Str, paper: Sheet) -> Text {
     now = words.distance(routes.find(game.folds.paper, scene.here(), parcel.to.door())?.size)
     then = words.distance(routes.find(paper, scene.here(), parcel.to.door())?.size)
     lines.push("To the {parcel.to}: {now} now, and {then} after that fold.")
+  }
+
+  lines.join("\n")
+}
+
+// The answer to a courier who asked for a plan to get to `goal`.
+pub fn plan(game: Town, viewer: Str, goal: Spot, advice: Advice) -> Text {
+  place = streets.address_at(goal).map(address => "the {address}") else words.place(goal)
+  now = words.distance(routes.find(game.folds.paper, game.spot_of(viewer), goal)?.size)
+  var lines: List<Text> = ["To {place}: {now} now.", "Fastest, {words.itinerary(advice.fastest)}."]
+  if not advice.harmed.is_empty() {
+    lines.push("It would bury where others are bound: {words.doors(advice.harmed)}.")
+    lines.push(
+      advice.kindest.map(way => "Kindest, {words.itinerary(way)}.") else "No way spares them all."
+    )
+  }
+
+  // A kinder way is only shown beside a fastest one that has a fold.
+  if advice.fastest.moves.any(move => move is :fold(_))
+      and game.turns.queue.any(name => name != viewer) {
+    lines.push("Others are waiting to fold, so ask again in your turn.")
   }
 
   lines.join("\n")

@@ -96,6 +96,14 @@ test "the map marks a courier's destination, and a parcel that's left in the str
     .starts_with(" 1  B*. .## . . .~~~~ . . .## . . M")
 }
 
+// The town as it's printed always has a kind way, so this advice is made by hand.
+test "a plan says so if every way buries where someone is bound" {
+  way = plans.Itinerary { moves: [], steps: 2, seconds: 2, buried: [], newly_buried: [] }
+  advice = Advice { fastest: way, harmed: [:inn, :school], kindest: none }
+  expect plan(town_folded_over([]), "ann", helpers.front("C1"), advice).lines()[2..]
+    == ["It would bury where others are bound: the inn, the school.", "No way spares them all."]
+}
+
 test "jobs are listed nearest first, as the sheet lies" {
   lines = jobs(town_folded_over(["H"]), "ann").lines()
   expect lines.size == 12

@@ -2,6 +2,7 @@
 import ./couriers { Progress }
 import ./creases { Change }
 import ./grid { Spot }
+import ./plans { Itinerary }
 import ./post { Parcel }
 import ./routes
 import ./sheet { Sheet }
@@ -37,7 +38,7 @@ pub table walking_refusal(refusal: couriers.Refusal) -> Str {
   :too_many_steps => "You have too many steps waiting. Type stop to drop them."
   :not_a_street   => "There's no street there."
   :already_there  => "You are there already."
-  :no_way         => "No street leads there as the sheet lies now. Type help sides."
+  :no_way         => "No street leads there as the sheet lies now. Try plan in place of go, or type help sides."
 }
 
 // The time that's left, rounded up.
@@ -81,6 +82,21 @@ pub fn coins(count: Int) -> Text { count.with_noun("coin", "coins") }
 
 pub fn distance(steps: Int?) -> Text {
   steps.map(count => count.with_noun("step", "steps")) else "no way"
+}
+
+// As in "the inn, the school".
+pub fn doors(addresses: [Address]) -> Text { addresses.map(address => "the {address}").join(", ") }
+
+// As in "6 seconds: fold H, go (1 step)".
+pub fn itinerary(way: Itinerary) -> Text {
+  var moves: List<Text> = way.moves.map(move => match move {
+    :wait => "wait"
+    :unfold => "unfold"
+    :fold(fold) => "fold {fold.line.short_name()}{if fold.is_away { " away" } else { "" }}"
+  })
+
+  if way.steps > 0 { moves.push("go ({distance(way.steps)})") }
+  "{way.seconds.with_noun("second", "seconds")}: {moves.join(", ")}"
 }
 
 pub fn burial(destination: Address, is_buried: Bool) -> Text {
