@@ -1,17 +1,22 @@
 // The state that all connections share. Each player has an outbox, and only that player's own task
 // writes it to the socket, so replies and news stay in order and a slow client delays nobody else.
+import cores
 import rate_limit { Bucket, BucketLimit }
 import shared_state { SharedState, Table, Tx, Visitor }
 import tasks
 import ./commands { Command }
 import ./creases
+import ./plans { Advice, Question }
 import ./play { Message }
+import ./requests { Requests }
 import ./town { Town }
 import ./turns
+import ./views
 
 const max_outbox_size = 64 << 10  // A client that falls further behind than this is disconnected.
 const tick = 100ms
 const output_added = tasks.Notify.new()
+const plan_requested = tasks.Notify.new()
 
 // How often arrivals and departures are announced. A whole town can arrive at once.
 const gossip_limit = BucketLimit { n: 2, per: 1s, burst: 256 }
@@ -26,13 +31,17 @@ pub shared port Shared = SharedState<Lobby>
 pub type Lobby {
   game: Frozen<Town>,
   outboxes: Table<Text, Outbox> = Table(),
+  pub readonly plan_requests: Requests = requests.new(),
   gossip_allowance: Bucket = Bucket.full(gossip_limit, MonotonicTime.distant_past()),
 }
   // A player who leaves or is sent something doesn't reach the folds.
   claim every method except [obey, advance, join] { @game.folds == (old @game).folds }
   claim every method except [obey, advance, join, leave] { identical(@game, old @game) }
 
-fn Lobby.visit_tables(edit self, edit visitor: Visitor) { @outboxes.visit(edit visitor) }
+fn Lobby.visit_tables(edit self, edit visitor: Visitor) {
+  @outboxes.visit(edit visitor)
+  @plan_requests.visit(edit visitor)
+}
 
 pub fn new(seed: Int) -> SharedState<Lobby> {
   shared_state.new(Lobby { game: Frozen.of(town.new(seed)) }, Lobby.visit_tables)
@@ -99,6 +108,7 @@ pub fn Lobby.leave(edit self, edit tx: Tx, name: Str, now: MonotonicTime) {
 
   messages = @game.edit_value(game => play.leave(edit game, name, now))
   @outboxes.remove(name)
+  @plan_requests.remove_all(name)
   @gossip(edit tx, "{name} leaves town.", now)
   @send_all(edit tx, messages)
 }
@@ -114,6 +124,48 @@ pub fn Lobby.obey(edit self, edit tx: Tx, name: Str, command: Command, now: Mono
   messages = @game.edit_value(game => play.obey(edit game, name, command, now))
   @send_all(edit tx, messages)
   if command is :quit { @outboxes.at_to_edit(name).is_last = true }
+  if command is :plan(target) {
+    @plan_requests.add(name, target)
+    tx.wake_all(plan_requested)
+  }
+}
+
+// Answers the player's oldest request for a plan, unless they have left town.
+fn Lobby.answer(edit self, edit tx: Tx, name: Str, text: Str) {
+  if @plan_requests.count_from(name) == 0 { return }
+  @plan_requests.remove_oldest(name)
+  @tell(edit tx, name, text)
+}
+
+// What the player's oldest request asks of the town as it is now. Returns none if they have no
+// request, or if it has been refused here.
+fn Lobby.question_from(edit self, edit tx: Tx, name: Str, now: MonotonicTime) -> Question? {
+  proved require @game.folds.is_up_to_date(now)
+
+  match play.inquire(@game, name, try @plan_requests.oldest_from(name), now) {
+    :question(question) => question
+    :refused(reason) => {
+      @answer(edit tx, name, reason)
+      none
+    }
+  }
+}
+
+// Advice that has gone out of date isn't given, and its request waits for another search.
+fn Lobby.give_advice(
+  edit self,
+  edit tx: Tx,
+  name: Str,
+  asked: Question,
+  advice: Advice,
+  now: MonotonicTime,
+) {
+  proved require @game.folds.is_up_to_date(now)
+
+  current = @question_from(edit tx, name, now) else return
+  if advice.still_holds(asked, current) {
+    @answer(edit tx, name, views.plan(@game, name, current.errand.to, advice))
+  }
 }
 
 fn Lobby.advance(edit self, edit tx: Tx, now: MonotonicTime) {
@@ -136,6 +188,40 @@ pub fn keep_time() {
       Log.line("the town couldn't advance: {why}")
     }
   }
+}
+
+// Answers requests for plans, until it's canceled. One search runs at a time, on a helper thread,
+// so that this core is free to keep the town moving.
+pub fn answer_plans() {
+  while plan_requested.wait_for_item(next_asker) is :ok(name) {
+    tasks.isolated(() => answer_plan(name)) catch why {
+      Log.line("a plan couldn't be made: {why}")
+      shared_state.change(Shared, (state, tx) => {
+        state.answer(edit tx, name, "That plan couldn't be made.")
+      })
+    }
+
+    _ = tasks.yield_now()  // A refusal takes no search, and so doesn't wait.
+  }
+}
+
+fn next_asker() -> Text? {
+  shared_state.change(Shared, (state, _) => state.plan_requests.rotate())
+}
+
+fn answer_plan(name: Str) {
+  question = shared_state.change(Shared, (state, tx) => {
+    now = Clock.monotonic()
+    state.advance(edit tx, now)
+    state.question_from(edit tx, name, now)
+  }) else return
+
+  advice = cores.compute(() => plans.advise(question)) else return
+  shared_state.change(Shared, (state, tx) => {
+    now = Clock.monotonic()
+    state.advance(edit tx, now)
+    state.give_advice(edit tx, name, question, advice, now)
+  })
 }
 
 test "an outbox that isn't emptied stops growing, and ends its connection" {

@@ -103,3 +103,76 @@ test "the longest lists of a full town fit in an outbox together" {
   expect not outbox.is_last
   expect outbox.text.count("bound for") == 255 and outbox.text.count("  parcel ") == 267
 }
+
+fn Crowd.types(edit self, edit tx: Tx, who: Name, line: Str) {
+  @act(edit tx, :command(who, commands.parse(line) else panic("not a command")))
+}
+
+fn Crowd.begin_search(edit self, edit tx: Tx, name: Str) -> Question {
+  @state.advance(edit tx, after(@elapsed))
+  @state.question_from(edit tx, name, after(@elapsed)) else panic("nothing was asked")
+}
+
+// Returns what the player is told of their plan.
+fn Crowd.end_search(edit self, edit tx: Tx, name: Str, question: Question) -> Text {
+  @state.advance(edit tx, after(@elapsed))
+  _ = @state.take_outbox(name)
+  @state.give_advice(edit tx, name, question, plans.advise(question), after(@elapsed))
+  @state.take_outbox(name).text
+}
+
+test "players are given plans in rotation, and each their own in order" {
+  var tx = Tx.for_test(), crowd = Crowd(edit tx), answers = List<Text>()
+  for place in ["f7", "g7", "g8"] { crowd.types(edit tx, :bob, "plan {place}") }
+  crowd.types(edit tx, :cy, "plan g1")
+  while crowd.state.plan_requests.rotate() is some(name) {
+    question = crowd.begin_search(edit tx, name)
+    answers.push("{name} {crowd.end_search(edit tx, name, question)[..5]}")
+  }
+
+  expect answers == ["bob To F7", "cy To G1", "bob To G7", "bob To G8"]
+}
+
+test "a plan that went out of date during its search isn't given, and is searched for again" {
+  var tx = Tx.for_test(), crowd = Crowd(edit tx)
+  crowd.types(edit tx, :bob, "fold 5")  // It lands at 5s, and holds another fold until 75s.
+  (asked_at, meanwhile) = each<(Duration, (Name, Str)?)>(
+    (4950ms, none),
+    (74_950ms, none),
+    (10s, some((Name.bob, "fold 2"))),
+    (10s, some((Name.bob, "unfold"))),
+    (10s, some((Name.cy, "n"))),
+  )
+  crowd.elapsed = asked_at
+  crowd.types(edit tx, :cy, "plan mill")
+  question = crowd.begin_search(edit tx, "cy")
+  if meanwhile is some((who, line)) { crowd.types(edit tx, who, line) }
+  crowd.elapsed += 100ms
+  expect crowd.end_search(edit tx, "cy", question) == ""
+
+  again = crowd.begin_search(edit tx, "cy")
+  crowd.elapsed += 100ms
+  expect crowd.end_search(edit tx, "cy", again).starts_with("To the mill:")
+  expect crowd.state.plan_requests.rotate() is none
+}
+
+test "nobody can put off another's plan by taking parcels or joining the queue" {
+  var tx = Tx.for_test(), crowd = Crowd(edit tx)
+  crowd.types(edit tx, :bob, "fold 5")
+  crowd.types(edit tx, :cy, "plan wharf")
+  question = crowd.begin_search(edit tx, "cy")
+  for line in ["take", "fold 2", "e"] { crowd.types(edit tx, :bob, line) }
+  expect crowd.end_search(edit tx, "cy", question).ends_with("ask again in your turn.\n")
+}
+
+test "a player's plans leave with them, and aren't given to the next to take their name" {
+  var tx = Tx.for_test(), crowd = Crowd(edit tx)
+  for _ in 0..2 { crowd.types(edit tx, :bob, "plan forge") }
+  question = crowd.begin_search(edit tx, "bob")
+  crowd.act(edit tx, :leave(:bob))
+  crowd.state.give_advice(edit tx, "bob", question, plans.advise(question), after(0s))
+  expect crowd.state.plan_requests.rotate() is none
+
+  crowd.types(edit tx, :bob, each("look", "plan school"))
+  expect crowd.end_search(edit tx, "bob", question) == ""
+}

@@ -29,7 +29,7 @@ fn main() {
       port => Console.line("listening on {address.line_with_port(port)}"),
       connection => talk.handle_connection(edit connection),
       talk.send_goodbye,
-      background: lobby.keep_time,
+      background: () => { _ = tasks.all(lobby.keep_time, lobby.answer_plans) },
     )
     if not has_listened { tasks.quit(1) }
   }

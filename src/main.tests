@@ -139,6 +139,37 @@ test "a player who leaves hands on their turn, and the next to take their name h
   })
 }
 
+test "a plan's answer comes in order among the player's other replies, and to them alone" {
+  with_server(() => {
+    join(["ann", "bob"])
+    reply = write_bytes("ann", "plan\ntake\nplan\nplan c1\npass\nquit\n", 1s)
+    expect reply.bytes().utf8_lossy().lines() == [
+      "You have no parcel. Type jobs to find one.",
+      "You take parcel 1, for the mill (P1 front), 37 coins.",
+      "To the mill: 37 steps now.",
+      "Fastest, 6 seconds: fold H, go (1 step).",
+      "To C1 on the front: 2 steps now.",
+      "Fastest, 2 seconds: go (2 steps).",
+      "You aren't in the queue.",
+      "Goodbye.",
+    ]
+    expect receive("bob") == "* ann leaves town.\n"
+  })
+}
+
+test "players who ask for plans at once each get their own" {
+  with_server(() => {
+    join(["p0", "p1", "p2"])
+    places = ["c1", "g7", "g1"]
+    replies = simulate(only: [], () => tasks.map_index(3, i => send("p{i}", "plan {places[i]}")))
+    expect replies.map(reply => Text(reply.lines()[0])) == [
+      "To C1 on the front: 2 steps now.",
+      "To G7 on the back: 2 steps now.",
+      "To G1 on the front: 2 steps now.",
+    ]
+  })
+}
+
 test "of couriers who reach for one parcel at once, exactly one gets it" {
   with_server(() => {
     join(["p0", "p1", "p2"])

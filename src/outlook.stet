@@ -31,7 +31,7 @@ pub fn Outlook.wait_until_ready(edit self) -> Change? {
 // The outlook once a courier at `spot` has made a move, and the sheet has moved for it. Returns
 // none if the sheet would refuse it, or there's nothing to wait for.
 pub fn Outlook.after(self, move: Move, spot: Spot) -> Outlook? {
-  var next = self
+  var next = copy self
   match move {
     :wait => {}
     :unfold => _ = next.folds.call_unfold(@time) catch _ { return none }

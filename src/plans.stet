@@ -60,7 +60,7 @@ fn Draft.then(self, move: Move, errand: Errand, now: MonotonicTime) -> Draft? {
   future = try @future.after(move, errand.from)
   seconds = (future.time - now).round_up(1s).seconds()
   before_folds = if move is :fold(_) { @before_folds } else { future.folds.paper }
-  Draft { moves: @moves + [move], future, seconds, before_folds }
+  Draft { moves: copy @moves + [move], future, seconds, before_folds }
 }
 
 fn Draft.buries(self, door: Address) -> Bool {
@@ -141,4 +141,22 @@ pub fn advise(question: Question) -> Advice {
   harmed = way.newly_buried.filter(door => wanted.has(door))
   kindest = if harmed.is_empty() { none } else { fastest(start, errand, wanted) }
   Advice { fastest: way, harmed, kindest }
+}
+
+// The town moves on during a search. Advice that was found for `asked` can still be given for
+// `current` if only time has passed, and its ways haven't run out of that.
+pub fn Advice.still_holds(self, asked: Question, current: Question) -> Bool {
+  current.errand == asked.errand
+    and current.start.folds == asked.start.folds
+    and @fastest.can_be_followed(current)
+    and (@kindest?.can_be_followed(current) else true)
+}
+
+fn Itinerary.can_be_followed(self, question: Question) -> Bool {
+  var draft = Draft(question.start)
+  for move in @moves {
+    draft = draft.then(move, question.errand, question.start.time) else return false
+  }
+
+  draft.finish(question.errand, @seconds) is not none
 }

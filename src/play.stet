@@ -208,10 +208,7 @@ fn carry_out(edit game: Town, name: Str, command: Command, now: MonotonicTime) -
       steps = game.head_for(name, goal)
       "You set out for {words.place(goal)}: {words.distance(steps)}."
     }
-    :plan(target) => {
-      question = question_for(game, name, target, now)
-      views.plan(game, name, question.errand.to, plans.advise(question))
-    }
+    :plan(_) => return []  // The search is long, so the lobby answers when it's done.
     :stop => {
       game.stop(name)
       "You stop at {words.place(game.spot_of(name))}."
@@ -278,8 +275,24 @@ fn try_fold(game: Town, name: Str, fold: Fold, now: MonotonicTime) -> Text {
   heading + views.preview(game, name, folded)
 }
 
-// All that a plan depends on. It's refused as `go` is, except at the player's own destination,
-// which must be buried if they're standing there with its parcel.
+// What comes of asking for a plan: all that its search depends on, or the words of a refusal.
+pub type Inquiry = question(Question) | refused(Text)
+
+pub fn inquire(game: Town, name: Str, target: Target, now: MonotonicTime) -> Inquiry {
+  proved require game.folds.is_up_to_date(now)
+
+  question = question_for(game, name, target, now) catch refusal {
+    return :refused(match refusal {
+      couriers.Refusal(why) => words.walking_refusal(why)
+      post.Refusal(why) => words.parcel_refusal(why)
+    })
+  }
+
+  :question(question)
+}
+
+// It's refused as `go` is, except at the player's own destination, which must be buried if they're
+// standing there with its parcel.
 fn question_for(game: Town, name: Str, target: Target, now: MonotonicTime) -> Question {
   (from, to) = (game.spot_of(name), spot_for(game, name, target))
   destination = game.parcel_of(name)?.to

@@ -667,10 +667,16 @@ test "the help leads to a page on turns" {
 
 const ask_again = "Others are waiting to fold, so ask again in your turn."
 
-// Asks for a plan, and returns just its answer.
+// Asks for a plan, and returns just its answer, which is found as the lobby finds it.
 fn Session.plan(edit self, name: Str, place: Str = "") -> List<Text> {
-  _ = @read_lines(name)
-  @send(name, "plan {place}")
+  _ = @send(name, "plan {place}")
+  :plan(target) = commands.parse("plan {place}") else panic("not a place")
+  answer = match inquire(@game, name, target, after(@elapsed)) {
+    :question(question) => views.plan(@game, name, question.errand.to, plans.advise(question))
+    :refused(reason) => reason
+  }
+
+  answer.lines().map(line => Text(line))
 }
 
 test "a plan is refused as go is" {

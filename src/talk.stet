@@ -9,6 +9,8 @@ import ./lobby { Shared }
 const max_line_size = 256
 const max_players = 256
 const player_idle_timeout = 30m
+const plan_patience = 250ms  // How long a player's next line waits for a plan in a busy town.
+const max_unanswered_plans = 100
 
 pub const options: listener.Options = listener.Options {
   max_connections: max_players,
@@ -29,19 +31,44 @@ pub fn handle_connection(edit connection: listener.Connection) {
   player = sign_in(edit connection)
   name = player.name
   connection.idle_timeout = player_idle_timeout
+  var patience_ends = MonotonicTime.distant_past()
   loop {
     outbox = shared_state.change(Shared, (state, _) => state.take_outbox(name))
     connection.send(outbox.text)
     if outbox.is_last { return }
 
     connection.mark_idle()
-    line = connection.read_line_or(
-      max_line_size,
-      lobby.output_for(name),
-      () => shared_state.read(Shared, state => state.has_output(name)),
-    ) else continue
+    if time_to_hold(name, patience_ends) is some(time) {
+      connection.flush()
+      _ = connection.wait_for(lobby.output_for(name), time, () => has_output(name))
+      continue
+    }
+
+    line = connection.read_line_or(max_line_size, lobby.output_for(name), () => has_output(name))
+      else continue
+    if unanswered_plans(name) == 0 { patience_ends = Clock.monotonic() + plan_patience }
     if not line.trim().is_empty() { handle_line(name, line) }
   }
+}
+
+fn has_output(name: Str) -> Bool { shared_state.read(Shared, state => state.has_output(name)) }
+
+fn unanswered_plans(name: Str) -> Size {
+  shared_state.read(Shared, state => state.plan_requests.count_from(name))
+}
+
+// How long to leave the player's next line unread before looking again, or none to read it now.
+// Holding it back keeps their replies in order, but it may be a step or a fold, so it never waits
+// long for other players' plans.
+fn time_to_hold(name: Str, patience_ends: MonotonicTime) -> Duration? {
+  unanswered = unanswered_plans(name)
+  if unanswered == 0 { return none }
+  left = patience_ends - Clock.monotonic()
+  if left > 0s { return left }
+
+  is_only_plan =
+    unanswered == 1 and shared_state.read(Shared, state => state.plan_requests.asker_count()) == 1
+  if is_only_plan or unanswered >= max_unanswered_plans { plan_patience } else { none }
 }
 
 fn sign_in(edit connection: listener.Connection) -> Player {
