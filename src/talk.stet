@@ -37,9 +37,13 @@ pub fn handle_connection(edit connection: listener.Connection) {
     connection.send(outbox.text)
     if outbox.is_last { return }
 
+    // What's sent is held back while more lines are waiting, and a run of plans is slow to get
+    // through.
+    if unanswered_plans(name) > 0 { connection.flush() }
+
     connection.mark_idle()
     if time_to_hold(name, patience_ends) is some(time) {
-      connection.flush()
+      if listener.is_draining() { fail listener.EndReason.draining }
       _ = connection.wait_for(lobby.output_for(name), time, () => has_output(name))
       continue
     }
