@@ -15,10 +15,11 @@ const lines: List<Line> = List.filled_by(grid.width, column => Line.after_column
 // These are in the order that settles ties.
 const pauses: List<Move> = [:wait, :unfold]
 
-const folds: List<Move> =
-  lines.flat_map(line => [false, true].map(is_away => Move.fold(Fold { line, is_away })))
+const all_moves: List<Move> = pauses + folds_along(lines)
 
-const all_moves: List<Move> = pauses + folds
+fn folds_along(chosen: [Line]) -> List<Move> {
+  chosen.flat_map(line => [false, true].map(is_away => Move.fold(Fold { line, is_away })))
+}
 
 // `delivers_to` is the address at `to`, if that's where the courier's parcel is for.
 pub data Errand { from: Spot, to: Spot, delivers_to: Address? }
@@ -124,7 +125,7 @@ fn fastest(start: Outlook, errand: Errand, spared: [Address] = []) -> Itinerary?
 
   while drafts.pop_front() is some((draft, folds_left)) {
     if draft.seconds + creases.warning.seconds() > seconds_of(best) { continue }
-    for fold in folds {
+    for fold in folds_along(draft.future.folds.paper.distinct_lines(lines)) {
       next = draft.then(fold, errand, start.time) else continue
       if spared.any(door => next.buries(door)) { continue }  // No later fold could uncover it.
       keep_if_better(edit best, next, errand)

@@ -167,6 +167,12 @@ fn Sheet.locate(self, line: Line) -> (Bool, Int) {
   (is_along_x, if before_line.is_reversed { before_line.at } else { before_line.at + 1 })
 }
 
+// Leaves out each line that lies in the same place as an earlier one, and so would fold the same.
+pub fn Sheet.distinct_lines(self, lines: [Line]) -> List<Line> {
+  places = lines.map(line => @locate(line))
+  lines.filter(line => places.find(@locate(line)) == lines.find(line))
+}
+
 // Folds every layer along the line where `line` now lies. The smaller part is the one that moves.
 // Returns none if the line lies along the edge of the sheet, so that there's nothing to fold.
 pub fn Sheet.folded(self, line: Line, way: Way) -> Sheet? {

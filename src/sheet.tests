@@ -32,6 +32,12 @@ test "a crease or the paper's own edge can be folded, where it lies inside the s
   expect folded_by("B, D, B").describe("G1") == "F1 back, B1 back, C1 front, G1 front"
 }
 
+test "of lines that lie in the same place, only the first is distinct" {
+  lines = ["B", "F", "G", "A", "2"].map(name => helpers.line(name))
+  expect flat().distinct_lines(lines) == lines
+  expect folded_by("D").distinct_lines(lines) == [lines[0], lines[2], lines[4]]
+}
+
 test "nothing touches on a flat sheet" (spot: Spot) { expect flat().against(spot) is none }
 
 test "one fold brings a side against itself, and leaves the other in the open" {
