@@ -129,6 +129,13 @@ pub fn Folds.is_ready_for_fold(self, now: MonotonicTime) -> Bool {
 
 // When the sheet next moves by itself, or none if it's flat and no fold has been called.
 pub fn Folds.next_move_at(self) -> MonotonicTime? {
+  claim (result is none) == (@call is none and @creases.is_empty())
+  claim every time: MonotonicTime {
+    if result is none or (result is some(moves_at) and time < moves_at) {
+      @forecast(time) == @paper
+    }
+  }
+
   if @call is some(call) { call.lands_at } else { @creases.last()?.relaxes_at }
 }
 
