@@ -48,7 +48,7 @@
 - A way buries a door if that's open after its last `wait` or `unfold`, and buried after its folds. The kindest way is judged by its own waits and unfolds.
 - A plan is from where I stand, and doesn't stop me if I'm walking. At my own buried destination, it's "0 steps now".
 - Players who ask for plans are answered in rotation, one plan each, and each player's in the order asked. An answer or a refusal is for the town as it is when it's given, except that where others are bound is read as its search begins.
-- What I type after `plan` waits a quarter of a second for the answer, and then goes ahead of it. News never waits. With 100 of my plans unanswered, nothing more is read from me until one is. Those still unanswered when I leave are dropped.
+- What I type after `plan` waits for its answer if that's the only plan being asked for. Otherwise it waits a quarter of a second at most, and then goes ahead of the answer. News never waits. With 100 of my plans unanswered, nothing more is read from me until one is. Those still unanswered when I leave are dropped.
 
 ### Couriers
 - A name is 1 to 16 letters or digits, in any case, and is free again when its player leaves. Coins last as long as the connection. There are no accounts, and nothing is saved.
