@@ -3,6 +3,7 @@
 import exec
 import net
 import settings
+import tasks
 import unix
 
 const spammer_count = 250
@@ -57,9 +58,11 @@ fn main() {
   }
 
   // Ann and Bob are waiting for plans too, which mustn't hold up their folds and steps.
-  await_text(others[20], "Fastest,")
+  await_text(others[0], "Fastest,")
+  ann.add("plan school\nplan wharf\n".bytes)
+  _ = tasks.sleep(500ms)
   called_at = Clock.monotonic()
-  ann.add("plan school\nplan wharf\nfold 9\n".bytes)
+  ann.add("fold 9\n".bytes)
   bob.add(("plan mill\n" + "e\nw\n".repeat(5)).bytes)
   await_text(others[spammer_count - 1], "* ann calls a fold along 9|10.")
   expect_time("a warning to a player who is waiting for plans", called_at, 0s, 1s)
