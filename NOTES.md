@@ -1,7 +1,7 @@
 # Notes
 
 ## Open questions
-- **Should a plan leave time to spare?** Taken as no: it counts each move as made the instant that it can be. But the sheet moves up to a tenth of a second late, and typing takes longer. So a fold that's planned for the last moment that the crease beneath would hold it can be refused, and a walk that ends just as the sheet moves can miss its crossing. The alternative is a margin, which would sometimes hide the fastest way.
+- **How much talk is a flood?** The ticket for `say` gives no limit, but without one a single player could break rule 8. So a remark is refused once it would be part of a flood, by the numbers under Talking, which are a guess at more than anyone types. The cost is that a crowd of over 40 can't all speak at once, and that someone with 20 connections could keep others from being heard.
 
 ## What must always hold
 1. I cross between layers only where my street directly touches another.
@@ -16,6 +16,8 @@
 10. Nobody can keep the turn for good.
 11. If I make a plan's moves without delay, and nobody else folds, unfolds or queues, none is refused, and I arrive, and deliver at my destination, within its seconds.
 12. However many players ask for plans, and however often, everyone's steps, folds and warnings keep their time.
+13. Talking changes nothing in the town: no courier, parcel, crease or place in the queue.
+14. Any two players who hear the same remarks hear them in the same order.
 
 ## Other rules that a player would notice
 
@@ -43,12 +45,20 @@
 
 ### Plans
 - A way is any number of `wait` and `unfold`, then up to two folds, then `go`. `wait` lasts until the sheet next moves by itself, and creases that open together take one `wait`. An unfold or a fold must be one that the sheet would then accept, whoever's turn it is. `go` takes a second for each step, and must be over by the time the sheet would next move.
+- A plan leaves no time to spare: it counts each move as made the instant that it can be. So in practice a fold can be refused, or a walk can miss its crossing, and `help plans` says to ask again.
 - The fastest way takes the fewest seconds, rounded up. Ties go to fewer moves, then to fewer doors buried at the end, and then to the first move that differs, in this order: `wait`, `unfold`, A to P, 1 to 10, with each fold before its `away`.
 - The door must be unburied at the end only if it's the address of my parcel, however I named the place. A square that has a door is called by its address.
 - A way buries a door if that's open after its last `wait` or `unfold`, and buried after its folds. The kindest way is judged by its own waits and unfolds.
 - A plan is from where I stand, and doesn't stop me if I'm walking. At my own buried destination, it's "0 steps now".
 - Players who ask for plans are answered in rotation, one plan each, and each player's in the order asked. An answer or a refusal is for the town as it is when it's given, except that where others are bound is read as its search begins.
 - What I type after `plan` waits for its answer if that's the only plan being asked for. Otherwise it waits a quarter of a second at most, and then goes ahead of the answer. News never waits. With 100 of my plans unanswered, nothing more is read from me until one is. Those still unanswered when I leave are dropped.
+
+### Talking
+- A remark goes to everyone who has given a name, or else it's refused, and only its speaker is told. A refused remark isn't sent later, and holds up none of its speaker's other commands.
+- A player can make 10 remarks at once, and then one a second. The whole town can make 40 at once, and then two a second.
+- The last 10 of the town's 40 are kept for players who have been in town for ten seconds, and haven't tried to make a remark in that time. So talking without pause, or coming back under new names, doesn't silence them.
+- Each character that could steer a terminal or start a new line becomes a space: control characters other than tab, line and paragraph separators, and marks that change the direction of text. Then any kind of space is taken off the ends.
+- A line that isn't UTF-8 isn't a command, even if it begins with `say`.
 
 ### Couriers
 - A name is 1 to 16 letters or digits, in any case, and is free again when its player leaves. Coins last as long as the connection. There are no accounts, and nothing is saved.
