@@ -43,6 +43,8 @@ pub fn page(topic: Topic) -> Str {
       Stand still, make its first move at once, and make each of the others as soon
       as the sheet has moved. For wait, type nothing until the waiting fold lands or
       a crease opens. For go, name the same place that you gave to plan.
+      A plan leaves no time to spare, so ask again if a move is refused or comes
+      too late.
       If its folds would bury where another courier is bound, you're also shown the
       kindest way, which is the fastest that doesn't.
       """

@@ -788,6 +788,13 @@ test "a courier at their own buried destination is told how to uncover it" {
   expect session.plan("ann") == ["To the mill: 0 steps now.", way]
 }
 
+test "the help says to ask again when a plan goes wrong" {
+  var session = session_of(["ann"])
+  expect session.send("ann", "help plans")
+    .join(" ")
+    .contains("ask again if a move is refused or comes too late")
+}
+
 test "the welcome, the help and a go that finds no way all point to plan" {
   var session = session_of([])
   session.unread["ann"] = []
