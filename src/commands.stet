@@ -34,6 +34,7 @@ pub type Command =
   | stack
   | sheet
   | who
+  | say(Text)  // This is the rest of the line, as it was typed.
   | help(Topic)
   | quit
 
@@ -45,7 +46,8 @@ pub fn parse_name(line: [u8]) -> Text? {
 }
 
 pub fn parse(line: [u8]) -> Command? {
-  text = (try line.utf8()).lower_ascii()
+  typed = try line.utf8()
+  text = typed.lower_ascii()
   words = text.words().list()
   match words {
     ["n" | "north"] => :step(:north)
@@ -69,6 +71,7 @@ pub fn parse(line: [u8]) -> Command? {
     ["stack"] => :stack
     ["sheet" | "map"] => :sheet
     ["who"] => :who
+    ["say", ..] => :say(typed.trim_start()["say".size..])
     ["help" | "?"] => :help(:commands)
     ["help", topic] => :help(try Topic.from_name(topic))
     ["quit"] => :quit
@@ -115,6 +118,8 @@ expect parse("plan m1 back") == :plan(:square(Square { column: 12, row: 0 }, :ba
 expect parse(each("plan moon", "plan mill back", "plan m1 back now")) is none
 expect parse("fold 4 away") == :fold(Fold { line: :after_row(3), is_away: true })
 expect parse("take 7") == :pick_up(7)
+expect parse(" SAY  Fold H ") == :say("  Fold H ")
+expect parse(each("sayhello", "say:hello", "hello say")) is none
 expect parse(each("take it", "take 99999999999999999999")) is none
 expect parse(each("fold", "fold z", "fold d e")) is none
 expect parse(each("", "who else", "dance", "go moon", "go m1 up", "go mill back")) is none

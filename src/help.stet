@@ -23,6 +23,7 @@ pub fn page(topic: Topic) -> Str {
       try [LINE]   see what that fold, or the one that has been called, would do
       unfold       open the last crease early
       pass         give up your turn to fold, or your place in the queue
+      say TEXT     tell everyone in town, as in: say Mind if I bury the inn?
       who          everyone in town, and their coins
       quit         leave town
       There's more in help folds, help plans, help turns and help sides.

@@ -8,10 +8,12 @@ import ./commands { Command }
 import ./creases
 import ./plans { Advice, Question }
 import ./play { Message }
+import ./remarks { Allowances }
 import ./requests { Requests }
 import ./town { Town }
 import ./turns
 import ./views
+import ./words
 
 const max_outbox_size = 64 << 10  // A client that falls further behind than this is disconnected.
 const tick = 100ms
@@ -33,6 +35,7 @@ pub type Lobby {
   outboxes: Table<Text, Outbox> = Table(),
   pub readonly plan_requests: Requests = requests.new(),
   gossip_allowance: Bucket = Bucket.full(gossip_limit, MonotonicTime.distant_past()),
+  talk_allowances: Allowances = remarks.new(),
 }
   // A player who leaves or is sent something doesn't reach the folds.
   claim every method except [obey, advance, join] { @game.folds == (old @game).folds }
@@ -69,10 +72,20 @@ fn Lobby.announce(edit self, edit tx: Tx, news: Str) {
   for name in @outboxes.keys() { @tell(edit tx, name, "* {news}") }
 }
 
-// The game's rules set the pace of all other news, but anyone can come and go as fast as they like.
+// The game's rules set the pace of its own news, but anyone can come and go as fast as they like.
 // So news of that is dropped before it can crowd out a warning.
 fn Lobby.gossip(edit self, edit tx: Tx, news: Str, now: MonotonicTime) {
   if @gossip_allowance.try_take(gossip_limit, now) is :allowed { @announce(edit tx, news) }
+}
+
+// A remark goes into every outbox in one change, so all who hear it hear it in the same order.
+fn Lobby.say(edit self, edit tx: Tx, name: Str, typed: Str, now: MonotonicTime) {
+  remark = remarks.tidy(typed)
+  if remark.is_empty() { return @tell(edit tx, name, "Say what? As in: say hello.") }
+  match @talk_allowances.spend(now) {
+    some(refusal) => @tell(edit tx, name, words.talking_refusal(refusal))
+    none => @announce(edit tx, "{name} says: {remark}")
+  }
 }
 
 fn Lobby.send_all(edit self, edit tx: Tx, messages: [Message]) {
@@ -124,6 +137,7 @@ pub fn Lobby.obey(edit self, edit tx: Tx, name: Str, command: Command, now: Mono
   messages = @game.edit_value(game => play.obey(edit game, name, command, now))
   @send_all(edit tx, messages)
   if command is :quit { @outboxes.at_to_edit(name).is_last = true }
+  if command is :say(typed) { @say(edit tx, name, typed, now) }
   if command is :plan(target) {
     @plan_requests.add(name, target)
     tx.wake_all(plan_requested)

@@ -55,6 +55,19 @@ test "a whole town's arrival is announced, and after that two comings or goings 
   expect state.take_outbox("p3").text.starts_with("Welcome, p3.")
 }
 
+test "a minute of the longest remarks, under ever new names, fits in a listener's outbox" {
+  var tx = Tx.for_test(), state = Crowd(edit tx).state
+  for i in 0..=1200 {
+    (name, now) = ("courier{i.zero_pad(9)}", after(50ms * i))
+    expect state.join(edit tx, name, now)
+    state.obey(edit tx, name, :say("x".repeat(252)), now)
+    state.leave(edit tx, name, now)
+  }
+
+  outbox = state.take_outbox("ann")
+  expect not outbox.is_last and outbox.text.count(" says: ") == 40 + 2 * 60
+}
+
 test "a newcomer sees the sheet as it lies by then, even if no tick has come since" {
   var tx = Tx.for_test(), crowd = Crowd(edit tx)
   fold = commands.Fold { line: helpers.line("H"), is_away: false }

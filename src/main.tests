@@ -170,6 +170,109 @@ test "players who ask for plans at once each get their own" {
   })
 }
 
+// The speaker types `line`, and ann and bob each get `remark` and nothing else.
+fn expect_both_hear(speaker: Str, line: Str, remark: Str) {
+  expect send(speaker, line) == "* {speaker} says: {remark}\n"
+  expect receive(if speaker == "ann" { "bob" } else { "ann" }) == "* {speaker} says: {remark}\n"
+}
+
+test "a remark is heard once on both sides of the paper, as it was typed but for its ends" {
+  with_server(() => {
+    join(["ann", "bob"])
+    expect_both_hear("ann", "say Mind if I bury the inn?", "Mind if I bury the inn?")
+    expect_both_hear("bob", "SAY No, go ahead.", "No, go ahead.")
+    expect_both_hear("ann", "say   Café at H|I,  5 o'clock  ", "Café at H|I,  5 o'clock")
+    expect_both_hear("ann", "say {"é".repeat(126)}\r", "é".repeat(126))
+    expect write_bytes("ann", "say {"x".repeat(253)}\n", 1s).is_closed()
+    expect receive("bob") == "* ann leaves town.\n"
+  })
+}
+
+test "with nothing to say, only the speaker is told" {
+  with_server(() => {
+    join(["ann", "bob"])
+    for line in ["say", "say   "] { expect send("ann", line) == "Say what? As in: say hello.\n" }
+    expect send("ann", "sayhello") == "That isn't a command. Type help to see them.\n"
+    expect receive("bob") == ""
+  })
+}
+
+test "a remark is never read as a command, and can't pass for a line of news" {
+  with_server(() => {
+    join(["ann", "bob"])
+    expect_both_hear("ann", "say fold H", "fold H")
+    expect_both_hear("ann", "say quit", "quit")
+    expect_both_hear("ann", "say \x1b[2J\r* The sheet folds.", "[2J * The sheet folds.")
+    expect send("ann", "try") == "No fold has been called. Name a line, as in try H.\n"
+  })
+}
+
+test "a newcomer hears only what's said after they've given their name" {
+  with_server(() => {
+    join(["ann", "bob"])
+    expect receive("cy") == greeting
+    expect_both_hear("ann", "say first", "first")
+    welcome = send("cy", "cy")
+    expect welcome.starts_with("Welcome, cy.") and not welcome.contains("first")
+    _ = send("ann", "say second")
+    expect receive("cy") == "* ann says: second\n"
+  })
+}
+
+test "talking doesn't stop a walk" {
+  with_server(() => {
+    join(["ann", "bob"])
+    set_out = Clock.monotonic()
+    _ = send("ann", "go chapel")
+    wait(set_out + 3s - Clock.monotonic())
+    expect_both_hear("ann", "say On my way", "On my way")
+    wait(set_out + 12s - 10ms - Clock.monotonic())
+    expect write_bytes("ann", "", 1ms).bytes()
+      == "You arrive at G3 on the front, outside the chapel.\n"
+  })
+}
+
+test "talking needs no turn, and neither uses one nor joins the queue" {
+  with_server(() => {
+    join(["ann", "bob"])
+    _ = send("ann", "fold H")
+    expect send("bob", "fold 5").ends_with("You are number 1 in the queue.\n")
+    wait(5s)
+    expect receive("bob").ends_with("It's your turn to fold, for 10 seconds.\n")
+    _ = receive("ann")
+    for name in ["ann", "bob"] { expect_both_hear(name, "say hello", "hello") }
+    expect send("ann", "fold 3") == "It's bob's turn to fold. You are number 2 in the queue.\n"
+    expect send("bob", "fold 5") == "* bob calls a fold along 5|6. It lands in 5 seconds.\n"
+  })
+}
+
+test "players who talk at once all hear every remark, in the same order" {
+  with_server(() => {
+    join(["p0", "p1", "p2"])
+    replies = simulate(only: [], () => tasks.map_index(3, i => {
+      write("p{i}", "say a\nsay b\n") + send("p{i}", "say c")
+    }))
+
+    heard = [0, 1, 2].map(i => replies[i] + receive("p{i}"))
+    expect heard.all(text => text == heard[0])
+    for name in ["p0", "p1", "p2"] {
+      expect heard[0].lines().filter_map(line => line.strip_prefix("* {name} says: "))
+        == ["a", "b", "c"]
+    }
+  })
+}
+
+test "a player who keeps talking can't crowd out a warning, or get a player cut off" {
+  with_server(() => {
+    join(["ann", "bob"])
+    for _ in 0..20 { _ = write("bob", "say {"x".repeat(252)}\n".repeat(50)) }
+    _ = send("bob", "fold h")
+    reply = write_bytes("ann", "", 1s)
+    expect not reply.is_closed() and reply.bytes().utf8_lossy().lines().size <= 50
+    expect reply.bytes().ends_with("* bob calls a fold along H|I. It lands in 5 seconds.\n")
+  })
+}
+
 test "of couriers who reach for one parcel at once, exactly one gets it" {
   with_server(() => {
     join(["p0", "p1", "p2"])

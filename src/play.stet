@@ -236,6 +236,7 @@ fn carry_out(edit game: Town, name: Str, command: Command, now: MonotonicTime) -
     :stack => views.stack(game, name)
     :sheet => views.flattened(game, name, now)
     :who => views.ranking(game)
+    :say(_) => return []  // A remark is no part of the game, so the lobby passes it on.
     :help(topic) => help.page(topic)
     :quit => "Goodbye."
   }

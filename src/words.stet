@@ -4,6 +4,7 @@ import ./creases { Change }
 import ./grid { Spot }
 import ./plans { Itinerary }
 import ./post { Parcel }
+import ./remarks
 import ./routes
 import ./sheet { Sheet }
 import ./streets { Address }
@@ -32,6 +33,10 @@ pub fn progress(made: Progress, paper: Sheet, spot: Spot) -> Text? {
     :blocked(step) => "No street leads {step} from {spot.square}."
     :no_way => "The sheet has moved, and your way is gone. You stop at {place(spot)}."
   }
+}
+
+pub table talking_refusal(refusal: remarks.Refusal) -> Str {
+  :town_is_noisy => "The town is too noisy, so nobody heard that. Wait ten seconds, and try again."
 }
 
 pub table walking_refusal(refusal: couriers.Refusal) -> Str {
