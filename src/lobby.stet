@@ -44,6 +44,7 @@ pub type Lobby {
 fn Lobby.visit_tables(edit self, edit visitor: Visitor) {
   @outboxes.visit(edit visitor)
   @plan_requests.visit(edit visitor)
+  @talk_allowances.visit(edit visitor)
 }
 
 pub fn new(seed: Int) -> SharedState<Lobby> {
@@ -82,7 +83,7 @@ fn Lobby.gossip(edit self, edit tx: Tx, news: Str, now: MonotonicTime) {
 fn Lobby.say(edit self, edit tx: Tx, name: Str, typed: Str, now: MonotonicTime) {
   remark = remarks.tidy(typed)
   if remark.is_empty() { return @tell(edit tx, name, "Say what? As in: say hello.") }
-  match @talk_allowances.spend(now) {
+  match @talk_allowances.spend(name, now) {
     some(refusal) => @tell(edit tx, name, words.talking_refusal(refusal))
     none => @announce(edit tx, "{name} says: {remark}")
   }
@@ -109,6 +110,7 @@ pub fn Lobby.join(edit self, edit tx: Tx, name: Str, now: MonotonicTime) -> Bool
   if @outboxes.has(name) { return false }
   @gossip(edit tx, "{name} comes to town.", now)
   @outboxes.put(name, Outbox {})
+  @talk_allowances.add(name, now)
   messages = @game.edit_value(game => play.join(edit game, name, now))
   @send_all(edit tx, messages)
   true
@@ -122,6 +124,7 @@ pub fn Lobby.leave(edit self, edit tx: Tx, name: Str, now: MonotonicTime) {
   messages = @game.edit_value(game => play.leave(edit game, name, now))
   @outboxes.remove(name)
   @plan_requests.remove_all(name)
+  @talk_allowances.remove(name)
   @gossip(edit tx, "{name} leaves town.", now)
   @send_all(edit tx, messages)
 }

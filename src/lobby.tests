@@ -57,15 +57,41 @@ test "a whole town's arrival is announced, and after that two comings or goings 
 
 test "a minute of the longest remarks, under ever new names, fits in a listener's outbox" {
   var tx = Tx.for_test(), state = Crowd(edit tx).state
+  longest = Command.say("x".repeat(252))
+  residents = List.filled_by(20, i => "resident{i.zero_pad(8)}")
+  for name in residents { expect state.join(edit tx, name, after(0s)) }
   for i in 0..=1200 {
     (name, now) = ("courier{i.zero_pad(9)}", after(50ms * i))
     expect state.join(edit tx, name, now)
-    state.obey(edit tx, name, :say("x".repeat(252)), now)
+    state.obey(edit tx, name, longest, now)
     state.leave(edit tx, name, now)
   }
 
+  for name in residents { state.obey(edit tx, name, longest, after(1m)) }
   outbox = state.take_outbox("ann")
   expect not outbox.is_last and outbox.text.count(" says: ") == 40 + 2 * 60
+}
+
+test "a visitor who keeps coming back to talk can't silence a player who waits as they're told" {
+  var tx = Tx.for_test(), crowd = Crowd(edit tx), replies = List<Text>()
+  for ms in 0..=10_000 by 100 {
+    crowd.elapsed = 1ms * ms
+    for _ in 0..30 {
+      crowd.types(edit tx, :bob, "say hi")
+      crowd.act(edit tx, :leave(:bob))
+    }
+
+    if ms is 0 | 10_000 {
+      _ = crowd.state.take_outbox("ann")
+      crowd.state.obey(edit tx, "ann", :say("Hush."), after(crowd.elapsed))
+      replies.push(crowd.state.take_outbox("ann").text)
+    }
+  }
+
+  expect replies == [
+    "The town is too noisy, so nobody heard that. Wait ten seconds, and try again.\n",
+    "* ann says: Hush.\n",
+  ]
 }
 
 test "a newcomer sees the sheet as it lies by then, even if no tick has come since" {

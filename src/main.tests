@@ -273,6 +273,19 @@ test "a player who keeps talking can't crowd out a warning, or get a player cut 
   })
 }
 
+test "a player who talks too fast is the only one told, and others are still heard" {
+  with_server(() => {
+    join(["ann", "bob"])
+    heard = "* ann says: hi\n".repeat(10)
+    expect write("ann", "say hi\n".repeat(11))
+      == heard + "You're talking too fast, so nobody heard that. Wait a second, and try again.\n"
+    expect receive("bob") == heard
+    expect_both_hear("bob", "say Hush.", "Hush.")
+    wait(1s)
+    expect_both_hear("ann", "say Sorry.", "Sorry.")
+  })
+}
+
 test "of couriers who reach for one parcel at once, exactly one gets it" {
   with_server(() => {
     join(["p0", "p1", "p2"])

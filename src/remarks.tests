@@ -1,0 +1,57 @@
+import ./helpers { after }
+
+// Players p0, p1 and so on, who all came to town at the start.
+fn town_of(count: Int) -> Allowances {
+  var allowances = new()
+  for i in 0..count { allowances.add("p{i}", after(0s)) }
+  allowances
+}
+
+// How many of so many remarks at once are heard.
+fn Allowances.heard_of(edit self, count: Int, name: Str, elapsed: Duration) -> Int {
+  var heard = 0
+  for _ in 0..count {
+    if @spend(name, after(elapsed)) is none { heard += 1 }
+  }
+
+  heard
+}
+
+test "a player can make 10 remarks at once, and then one a second" {
+  var allowances = town_of(1)
+  for (elapsed, heard) in [(0s, 10), (999ms, 0), (1s, 1), (4s, 3), (1h, 10)] {
+    expect allowances.heard_of(100, "p0", elapsed) == heard
+  }
+}
+
+test "a crowd can make 40 remarks at once, of which the last 10 are for the quiet" {
+  var allowances = town_of(256), heard = 0
+  (elapsed, expected) = each((9999ms, 30), (10s, 40), (1h, 40))
+  for i in 0..256 { heard += allowances.heard_of(1, "p{i}", elapsed) }
+  expect heard == expected
+}
+
+test "a remark that the town refuses costs its speaker none of their own" {
+  var allowances = town_of(4)
+  for i in 0..3 { expect allowances.heard_of(10, "p{i}", 0s) == 10 }
+  expect allowances.heard_of(100, "p3", 0s) == 0
+  expect allowances.heard_of(100, "p3", 5s) == 10
+}
+
+test "a full town that talks without pause can't silence a quiet player" {
+  var allowances = town_of(256)
+  for second in 0..=30 {
+    for i in 1..256 { _ = allowances.heard_of(3, "p{i}", 1s * second) }
+    if second is 10 | 20 | 30 { expect allowances.heard_of(1, "p0", 1s * second) == 1 }
+  }
+}
+
+test "however one player talks, another who speaks once a second is always heard" (
+  bursts: List<(u8, u8)>,
+) {
+  var allowances = town_of(2)
+  for second, (count, delay) in bursts {
+    expect allowances.heard_of(1, "p0", 1s * second) == 1
+    _ = allowances.heard_of(Int(count), "p1", 1s * second + 3ms * Int(delay))
+  }
+}
