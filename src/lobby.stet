@@ -81,6 +81,8 @@ fn Lobby.gossip(edit self, edit tx: Tx, news: Str, now: MonotonicTime) {
 
 // A remark goes into every outbox in one change, so all who hear it hear it in the same order.
 fn Lobby.say(edit self, edit tx: Tx, name: Str, typed: Str, now: MonotonicTime) {
+  claim identical(@game, old @game) and identical(@plan_requests, old @plan_requests)
+
   remark = remarks.tidy(typed)
   if remark.is_empty() { return @tell(edit tx, name, "Say what? As in: say hello.") }
   match @talk_allowances.spend(name, now) {

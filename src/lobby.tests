@@ -94,6 +94,37 @@ test "a visitor who keeps coming back to talk can't silence a player who waits a
   ]
 }
 
+test "at any point in a game, talking changes the town no more than a tick does" (
+  actions: List<Action>,
+  text: Text,
+) {
+  var tx = Tx.for_test(), talking = Crowd(edit tx), silent = Crowd(edit tx)
+  for action in actions {
+    talking.act(edit tx, action)
+    silent.act(edit tx, action)
+    now = after(talking.elapsed)
+    for name in talking.state.outboxes.keys() { talking.state.obey(edit tx, name, :say(text), now) }
+    silent.state.advance(edit tx, now)
+    (game, expected) = (talking.state.game, silent.state.game)
+    expect game.couriers == expected.couriers and game.mail.parcels == expected.mail.parcels
+    expect game.folds == expected.folds and game.turns == expected.turns
+  }
+}
+
+test "whatever is said, a listener gets at most one line, which can't steer their terminal" (
+  text: Text,
+) {
+  var tx = Tx.for_test(), crowd = Crowd(edit tx)
+  crowd.types(edit tx, :bob, "look")
+  _ = crowd.state.take_outbox("ann")
+  crowd.types(edit tx, :bob, "say {text}")
+  heard = crowd.state.take_outbox("ann").text
+  expect heard == "" or heard.starts_with("* bob says: ")
+  expect heard.trim_suffix("\n")
+    .char_list()
+    .all(char => char == '\t' or not char.is_unsafe_to_print())
+}
+
 test "a newcomer sees the sheet as it lies by then, even if no tick has come since" {
   var tx = Tx.for_test(), crowd = Crowd(edit tx)
   fold = commands.Fold { line: helpers.line("H"), is_away: false }

@@ -190,7 +190,7 @@ fn carry_out(edit game: Town, name: Str, command: Command, now: MonotonicTime) -
   // A command touches no other courier, and only directions touch the player's own.
   claim town.is_only_courier_changed(old game, game, name) and town.all_stay_put(old game, game)
   claim command is :step(_) | :go(_) | :stop or identical(game.couriers, (old game).couriers)
-  claim if command is :plan(_) { identical(game, old game) }
+  claim if command is :plan(_) | :say(_) { identical(game, old game) }
   claim town.respects_queue(old game, game, name, command is :pass, now)
   claim game.folds.call == (old game).folds.call
     or ((old game).folds.call is none and game.folds.call?.lands_at == now + 5s)
