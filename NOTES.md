@@ -1,7 +1,7 @@
 # Notes
 
 ## Open questions
-- **How much talk is a flood?** The ticket for `say` gives no limit, but without one a single player could break rule 8. So a remark is refused once it would be part of a flood, by the numbers under Talking, which are a guess at more than anyone types. The cost is that a crowd of over 40 can't all speak at once, and that someone with 20 connections could keep others from being heard.
+- **How much talk is a flood?** The ticket for `say` gives no limit, but without one a single player could break rule 8. So a remark is refused once it would be part of a flood, by the numbers under Talking, which are a guess at more than anyone types. The cost is that only 30 to 40 of a crowd can speak at once, and that someone who paces some 20 connections could keep others from being heard.
 
 ## What must always hold
 1. I cross between layers only where my street directly touches another.
