@@ -558,6 +558,53 @@ test "a player whose turn is cut short by an unfold stays first, and gets a fres
   expect session.turn_news("bob") == [turn_has_passed]
 }
 
+test "another player's unfold can't spoil a turn, and joins the queue" {
+  var session = session_of(["ann", "bob", "eve"])
+  _ = session.send("ann", "fold 1 away")
+  expect session.send("ann", "fold 5") == ["{fold_is_coming} You are number 1 in the queue."]
+  session.wait(5)
+  expect session.turn_news("ann") == [your_turn]
+  for name in ["bob", "eve"] { _ = session.read_lines(name) }
+  for _ in 0..2 {
+    expect session.send("eve", "unfold")
+      == ["It's ann's turn to fold. You are number 2 in the queue."]
+  }
+
+  expect session.read_lines("bob") == []
+  expect session.send("ann", "fold 5") == ["* ann calls a fold along 5|6. It lands in 5 seconds."]
+  session.wait(5)
+  expect session.turn_news("eve") == [your_turn]
+  expect session.send("eve", "unfold")
+    == ["* eve tugs at the crease at 5|6. It opens in 15 seconds."]
+  expect session.send("ann", "go glasshouse")
+    .has("You set out for A10 on the back, outside the glasshouse: 2 steps.")
+  session.wait(2)
+  expect session.game.spot_of("ann") == helpers.back("A10")
+}
+
+test "an unfold during a warning gets no place, and needs none once the fold has landed" {
+  var session = session_of(["ann", "bob", "eve"])
+  _ = session.send("ann", "fold H")
+  expect session.send("bob", "unfold").last() == fold_is_coming
+  session.wait(5)
+  expect session.game.turns.queue == []
+  expect session.send("bob", "unfold").last()
+    == "* bob tugs at the crease at H|I. It opens in 15 seconds."
+}
+
+test "anyone may unfold while the queue waits for a crease, and a flat sheet queues nobody" {
+  var session = session_of(["ann", "bob", "eve"])
+  _ = session.send("ann", "fold H")
+  session.wait(80)
+  expect session.send("bob", "fold 5").last() == "{too_slack} You are number 1 in the queue."
+  expect session.send("eve", "unfold").last()
+    == "* eve tugs at the crease at H|I. It opens in 5 seconds."
+  session.wait(5)
+  expect session.turn_news("bob") == [your_turn]
+  expect session.send("eve", "unfold").last() == "The sheet is flat already."
+  expect session.game.turns.queue == ["bob"]
+}
+
 test "a fold along the edge neither ends a turn nor lengthens it" {
   var session = session_in_bobs_turn()
   session.wait(9)
