@@ -138,6 +138,7 @@ pub fn Lobby.obey(edit self, edit tx: Tx, name: Str, command: Command, now: Mono
   claim @game.has_nothing_due() and town.all_move_fairly(old @game, @game, now)
   claim @game.turns.is_up_to_date(@game.folds, now) and town.keeps_turn_time(old @game, @game, now)
   claim town.respects_queue(old @game, @game, name, command is :pass, now)
+  claim town.respects_turn(play.caught_up(old @game, now), @game, name, now)
 
   messages = @game.edit_value(game => play.obey(edit game, name, command, now))
   @send_all(edit tx, messages)

@@ -47,6 +47,11 @@ pub fn advance(edit game: Town, now: MonotonicTime) -> List<Message> {
 
   claim game.folds.call == (old game).folds.call_left_at(now)
   claim if (old game).folds.is_up_to_date(now) { game.folds == (old game).folds }
+  claim if (old game).turns.ends_at is some(ends_at)
+      and now < ends_at
+      and (old game).folds.is_ready_for_fold(now) {
+    game.turns == (old game).turns
+  }
 
   // A turn is judged before the sheet moves, by the creases that it had. A delivery can fall due
   // when a door is uncovered, and when a courier reaches one.
@@ -56,6 +61,13 @@ pub fn advance(edit game: Town, now: MonotonicTime) -> List<Message> {
     + move_couriers(edit game, now)
     + deliver(edit game)
     + begin_turn(edit game, now)
+}
+
+// The town that a command meets at `now`, when a turn may just have ended or begun.
+pub spec fn caught_up(game: Town, now: MonotonicTime) -> Town {
+  var later = game
+  _ = advance(edit later, now)
+  later
 }
 
 fn begin_turn(edit game: Town, now: MonotonicTime) -> List<Message> {
@@ -153,8 +165,10 @@ pub fn obey(edit game: Town, name: Str, command: Command, now: MonotonicTime) ->
   claim game.has_nothing_due() and town.all_move_fairly(old game, game, now)
   claim game.turns.is_up_to_date(game.folds, now) and town.keeps_turn_time(old game, game, now)
   claim town.respects_queue(old game, game, name, command is :pass, now)
+  claim town.respects_turn(caught_up(old game, now), game, name, now)
 
   earlier = advance(edit game, now)  // so that the command never meets a town that's out of date
+  prove identical(game, caught_up(old game, now))
   answers = carry_out(edit game, name, command, now) catch refusal {
     reason: Text = match refusal {
       couriers.Refusal(why) => words.walking_refusal(why)
@@ -173,6 +187,7 @@ pub fn obey(edit game: Town, name: Str, command: Command, now: MonotonicTime) ->
 
   prove town.respects_queue(old game, game, name, command is :pass, now)
   prove town.keeps_turn_time(old game, game, now)
+  prove town.respects_turn(caught_up(old game, now), game, name, now)
 
   // A rested courier's step is taken at once, and the next turn to fold begins at once.
   earlier + answers + advance(edit game, now)
@@ -192,6 +207,12 @@ fn carry_out(edit game: Town, name: Str, command: Command, now: MonotonicTime) -
   claim command is :step(_) | :go(_) | :stop or identical(game.couriers, (old game).couriers)
   claim if command is :plan(_) | :say(_) { identical(game, old game) }
   claim town.respects_queue(old game, game, name, command is :pass, now)
+  claim if (old game).turns.queue.first() is some(first)
+      and first != name
+      and (old game).folds.is_ready_for_fold(now) {
+    game.folds == (old game).folds and game.turns.queue.first() == first
+  }
+
   claim game.folds.call == (old game).folds.call
     or ((old game).folds.call is none and game.folds.call?.lands_at == now + 5s)
   claim game.turns.ends_at == (old game).turns.ends_at

@@ -293,6 +293,18 @@ pub spec fn keeps_turn_time(before: Town, after: Town, now: MonotonicTime) -> Bo
   }
 }
 
+// If it's another player's turn, that goes on as it was, and the sheet will lie as it was going to.
+// The very end of the clock's range is left out.
+pub spec fn respects_turn(before: Town, after: Town, name: Str, now: MonotonicTime) -> Bool {
+  if before.turns.player() is some(player)
+      and player != name
+      and now != MonotonicTime.distant_future() {
+    after.turns.player() == player
+      and after.turns.ends_at == before.turns.ends_at
+      and creases.keeps_forecast(before.folds, after.folds, now)
+  }
+}
+
 // Each of these three is what one of the methods of Folds makes of `folds`, with its answer. The
 // town's methods claim to do just that, so every rule of the folds is a rule of the town.
 spec fn after_fold_call(folds: Folds, line: Line, way: Way, now: MonotonicTime) -> (Folds, Bool) {

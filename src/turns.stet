@@ -19,6 +19,11 @@ pub data Queued { delay: Delay, number: Int }
 
 pub fn new() -> Turns { Turns { queue: [], ends_at: none } }
 
+// Whose turn it is, if it's anybody's.
+pub fn Turns.player(self) -> Text? {
+  if @ends_at is none { none } else { @queue.first() }
+}
+
 // Both are in the queue, and `first` is nearer its front.
 pub spec fn Turns.is_ahead(self, first: Str, second: Str) -> Bool {
   @queue.find(first) is some(i) and @queue.find(second) is some(j) and i < j
