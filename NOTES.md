@@ -18,6 +18,7 @@
 12. However many players ask for plans, and however often, everyone's steps, folds and warnings keep their time.
 13. Talking changes nothing in the town: no courier, parcel, crease or place in the queue.
 14. Any two players who hear the same remarks hear them in the same order.
+15. Nobody else can fold or unfold during my turn.
 
 ## Other rules that a player would notice
 
@@ -36,10 +37,10 @@
 
 ### Turns
 - Each name has its own place in the queue, even if one person has several.
-- A `fold` that's refused because a fold is waiting, the last crease is about to open or it's someone else's turn puts its player at the back of the queue, unless they're in it already. A refused `unfold` or `try` never does.
+- A `fold` that's refused because a fold is waiting, the last crease is about to open or it's someone else's turn puts its player at the back of the queue, unless they're in it already. So does an `unfold` that the sheet would have accepted, in someone else's turn. No other refused `unfold` does, and nor does `try`.
 - A refusal for a line along the edge changes neither the queue nor a turn. While a fold is waiting or it's someone else's turn, the line isn't looked at, so any `fold` joins the queue. The edge is looked at before a crease that's about to open.
 - Whenever a fold could be called, it's the turn of the first in the queue, who alone is told. They leave the queue by calling a fold, or when their ten seconds end.
-- If the last crease becomes too near opening during a turn, its player stays first, is told nothing, and gets a fresh ten seconds when a fold can next be called.
+- If the last crease becomes too near opening during a turn, its player stays first, is told nothing, and gets a fresh ten seconds when a fold can next be called. That goes for their own `unfold` too, which doesn't use up their place. Until then it's nobody's turn.
 - A turn's ten seconds start when its player is told, so a late server never skips anyone. Once started, they keep to their time, as the sheet does.
 - `pass` and leaving town give up a place or a turn. Whoever next takes that name inherits no place.
 

@@ -21,7 +21,7 @@ pub fn page(topic: Topic) -> Str {
       drop         put your parcel down
       fold LINE    call a fold, as in: fold H, fold 5, fold H away
       try [LINE]   see what that fold, or the one that has been called, would do
-      unfold       open the last crease early
+      unfold       open the last crease early, unless it's someone else's turn
       pass         give up your turn to fold, or your place in the queue
       say TEXT     tell everyone in town, as in: say Mind if I bury the inn?
       who          everyone in town, and their coins
@@ -56,7 +56,9 @@ pub fn page(topic: Topic) -> Str {
       you're told, and have 10 seconds to call one along any line. After that, or
       once you've called it, you're out of the queue. If the last crease gets too
       near opening in your turn, you stay first, and get a fresh 10 seconds later.
-      Type pass to give up your place or your turn. Unfold, try and plan need no turn.
+      During a turn, only its player can unfold, and anyone else's unfold joins the
+      queue as a fold would. When it's nobody's turn, anyone can unfold.
+      Type pass to give up your place or your turn. Try and plan need no turn.
       """
     :sides => """
       No street leads round the paper's edge, and one fold only brings a side

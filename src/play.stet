@@ -242,7 +242,7 @@ fn carry_out(edit game: Town, name: Str, command: Command, now: MonotonicTime) -
       none => "No fold has been called. Name a line, as in try H."
     }
     :unfold => {
-      crease = game.call_unfold(now)
+      crease = game.call_unfold(name, now)
       left = words.until(crease.relaxes_at, now)
       return [:news("{name} tugs at the crease at {crease.line}. It opens in {left}.")]
     }

@@ -422,7 +422,7 @@ test "a player who folds and unfolds over and over can't keep another from foldi
   }
 
   callers = heard.filter(line => line.contains("calls a fold")).map(line => Text(line[2..5]))
-  expect callers == ["bob", "ann", "bob", "ann", "bob", "ann", "bob"]
+  expect callers == ["bob", "ann", "bob", "ann", "bob", "ann", "bob", "ann"]
 }
 
 // With only three players and three lines, they often get in each other's way.
@@ -430,10 +430,10 @@ type Name = ann | bob | cy
 type Along = a | h | five
 type Move = fold(Name, Along) | unfold(Name) | pass(Name) | come_back(Name) | wait(seconds: u8)
 
-// Watches a session for unfairness, going only by what the players are told.
+// Watches a session for unfairness, keeping its own queue from what the players are told.
 type Umpire {
   session: Session,
-  waiting: List<Text> = [],  // those who were refused a fold and are still owed one, oldest first
+  waiting: List<Text> = [],  // those who had to wait and are still owed a turn, oldest first
   first_since: Duration = 0s,
 }
 
@@ -442,16 +442,31 @@ fn Umpire.strike_off(edit self, name: Str) {
   @waiting.retain(other => other != name)
 }
 
+fn Umpire.expect_place(edit self, name: Str, answer: Str) {
+  if @waiting.is_empty() { @first_since = @session.elapsed }
+  @waiting.push_unique(name)
+  place = @waiting.find(name) else panic("they're waiting")
+  expect answer.ends_with(" You are number {place + 1} in the queue.")
+}
+
 fn Umpire.watch_fold(edit self, name: Str, along: Along) {
   answer = @session.send(name, if along is :five { "fold 5" } else { "fold {along}" })[0]
   if answer.starts_with("* {name} calls a fold") {
     expect @waiting.is_empty() or @waiting[0] == name
     @strike_off(name)
   } else if not answer.contains("along the edge") {
-    if @waiting.is_empty() { @first_since = @session.elapsed }
-    @waiting.push_unique(name)
-    place = @waiting.find(name) else panic("they're waiting")
-    expect answer.ends_with(" You are number {place + 1} in the queue.")
+    @expect_place(name, answer)
+  }
+}
+
+fn Umpire.watch_unfold(edit self, name: Str) {
+  turn = @session.game.turns.player()
+  answer = @session.send(name, "unfold")[0]
+  if turn is some(player) and player != name and not @session.game.folds.paper.is_flat() {
+    expect answer.starts_with("It's {player}'s turn to fold.")
+    @expect_place(name, answer)
+  } else {
+    expect not answer.contains("queue")
   }
 }
 
@@ -467,7 +482,7 @@ fn Umpire.listen(edit self) {
 fn Umpire.watch(edit self, move: Move) {
   match move {
     :fold(who, along) => @watch_fold(who.name, along)
-    :unfold(who) => _ = @session.send(who.name, "unfold")
+    :unfold(who) => @watch_unfold(who.name)
     :pass(who) => {
       has_left = @session.send(who.name, "pass")[0] == "You leave the queue."
       expect has_left == @waiting.has(who.name)
@@ -542,10 +557,10 @@ test "a turn that isn't used passes after ten seconds, and its player has to que
     == ["It's ann's turn to fold. You are number 2 in the queue."]
 }
 
-test "a player whose turn is cut short by an unfold stays first, and gets a fresh ten seconds" {
+test "a player whose turn is cut short by their own unfold stays first, and gets a fresh one" {
   var session = session_in_bobs_turn()
   session.wait(1)
-  _ = session.send("ann", "unfold")
+  _ = session.send("bob", "unfold")
   expect session.send("bob", "fold 5").last() == "{too_slack} You are number 1 in the queue."
   session.wait(13)
   expect session.turn_news("bob") == []
@@ -625,7 +640,7 @@ test "in another's turn, even a fold along the edge joins the queue" {
     == "It's bob's turn to fold. You are number 2 in the queue."
 }
 
-test "a refused unfold, a try, and a fold along the edge don't join the queue" {
+test "an unfold that the sheet refuses, a try, and a fold along the edge don't join the queue" {
   var session = session_of(["ann", "bob"])
   expect session.send("ann", "fold P") == [along_the_edge]
   _ = session.send("ann", "fold H")

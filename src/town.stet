@@ -24,7 +24,9 @@ pub type Town {
 
   // Everyone in the queue is in town, so a newcomer inherits no place.
   claim every name in @turns.queue { @couriers.has(name) }
-  claim every method except [call_fold, pass, leave, begin_turn, end_turn] { @turns == old @turns }
+  claim every method except [call_fold, call_unfold, pass, leave, begin_turn, end_turn] {
+    @turns == old @turns
+  }
 
   // Only walking moves a courier, and only a delivery pays one or removes a parcel.
   claim every method except [walk] {
@@ -345,10 +347,7 @@ pub fn Town.call_fold(edit self, name: Str, line: Line, way: Way, now: Monotonic
     not @folds.paper.spans(line) and @turns == old @turns
   }
 
-  if copy @turns.queue.first() is some(first) and first != name and @folds.is_ready_for_fold(now) {
-    fail Queued { delay: :turn_of(first), number: @turns.join(name) }
-  }
-
+  @turns.give_way(name, @folds, now)
   @folds.call_fold(line, way, now) catch why {
     if why is :along_the_edge { fail why }
     fail Queued { delay: :sheet(why), number: @turns.join(name) }
@@ -366,11 +365,27 @@ pub fn Town.begin_turn(edit self, now: MonotonicTime) -> Text? { @turns.begin(@f
 // Returns the player whose turn to fold has just run out, if any.
 pub fn Town.end_turn(edit self, now: MonotonicTime) -> Text? { @turns.end(@folds, now) }
 
-pub fn Town.call_unfold(edit self, now: MonotonicTime) -> Crease {
+// An unfold that the sheet would accept has to wait for another player's turn, as a fold does.
+pub fn Town.call_unfold(edit self, name: Str, now: MonotonicTime) -> Crease {
+  require @couriers.has(name)
   claim is_undisturbed(old self, self)
-  claim (@folds, if succeeds { some(result) } else { none }) == after_unfold_call(old @folds, now)
+  claim (fails Queued)
+    == (after_unfold_call(old @folds, now).1 is not none
+      and (old @folds).is_ready_for_fold(now)
+      and (old @turns).queue.first() is some(first)
+      and first != name)
+  claim if fails Queued {
+    @folds == old @folds and @turns.queue.has(name)
+  } else {
+    (@folds, if succeeds { some(result) } else { none }) == after_unfold_call(old @folds, now)
+      and @turns == old @turns
+  }
 
-  @folds.call_unfold(now)
+  var tugged = copy @folds  // The sheet's own refusals come first, and get nobody a place.
+  crease = tugged.call_unfold(now)
+  @turns.give_way(name, @folds, now)
+  @folds = tugged
+  crease
 }
 
 // Makes the next fold or unfolding that's due, if there is one.

@@ -52,6 +52,8 @@ fn Trial.pass_a_second(edit self) {
   }
 }
 
+fn Trial.next_caller(self) -> Text? { @game.turns.queue.first() else @game.couriers.keys().first() }
+
 fn Trial.act(edit self, action: Action) {
   match action {
     :come_or_go(who) if @game.couriers.has(who.name) => {
@@ -69,11 +71,8 @@ fn Trial.act(edit self, action: Action) {
       number = @game.mail.carried_by(who.name) else @game.pick_up(who.name, none)
       _ = @game.head_for(who.name, @game.mail.parcels[number].to.door())
     }
-    :fold(line, way) => {
-      caller = @game.turns.queue.first() else @game.couriers.keys().first() else return
-      @game.call_fold(caller, line, way, after(@elapsed))
-    }
-    :unfold => _ = @game.call_unfold(after(@elapsed))
+    :fold(line, way) => @game.call_fold(@next_caller() else return, line, way, after(@elapsed))
+    :unfold => _ = @game.call_unfold(@next_caller() else return, after(@elapsed))
     :wait(seconds) => for _ in 0..Int(seconds) % 40 { @pass_a_second() }
   }
 }

@@ -1,4 +1,4 @@
-// Who folds next: the queue of players who were refused a fold, and the turn of the first of them.
+// Who moves the sheet next: the queue of players who have to wait, and the turn of the first.
 import ./creases { Folds }
 
 pub const turn_length = 10s
@@ -14,7 +14,7 @@ pub type Turns { pub readonly queue: List<Text>, pub readonly ends_at: Monotonic
 
 pub type Delay = sheet(creases.Refusal) | turn_of(Text)
 
-// A fold that has to wait, and its player's number in the queue, counting from 1.
+// A fold or an unfold that has to wait, and its player's number in the queue, counting from 1.
 pub data Queued { delay: Delay, number: Int }
 
 pub fn new() -> Turns { Turns { queue: [], ends_at: none } }
@@ -64,6 +64,13 @@ pub fn Turns.join(edit self, name: Str) -> Int {
   if @queue.find(name) is some(index) { return index + 1 }
   @queue.push(name)
   @queue.size
+}
+
+// Fails if it's another player's turn, which gets this one a place in the queue.
+pub fn Turns.give_way(edit self, name: Str, folds: Folds, now: MonotonicTime) fails Queued {
+  if copy @queue.first() is some(first) and first != name and folds.is_ready_for_fold(now) {
+    fail Queued { delay: :turn_of(first), number: @join(name) }
+  }
 }
 
 // Gives up a place or a turn. Returns false if the player had neither.
