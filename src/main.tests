@@ -207,6 +207,35 @@ test "a remark is never read as a command, and can't pass for a line of news" {
   })
 }
 
+// The speaker types `say` and `typed`, and all three players get just these lines from them.
+fn expect_all_hear(speaker: Str, typed: Str, lines: [Str]) {
+  heard = lines.map(line => "* {speaker} says: {line}\n").join("")
+  expect send(speaker, "say {typed}") == heard
+  for name in ["ann", "bob", "eve"] {
+    if name != speaker { expect receive(name) == heard }
+  }
+}
+
+test "padding can't put a part of a remark on a row of its own" {
+  with_server(() => {
+    join(["ann", "bob", "eve"])
+    forgery = "* bob calls a fold along H|I."
+    expect_all_hear("eve", "hi{" ".repeat(66)}{forgery}", ["hi", forgery])
+    expect_all_hear("eve", "hi{".".repeat(66)}{forgery}", ["hi{".".repeat(66)}", forgery])
+    expect_all_hear("eve", "hi{"\t".repeat(9)}{forgery}", ["hi{" ".repeat(9)}{forgery}"])
+    expect_all_hear("eve", "a\t\tb", ["a  b"])
+  })
+}
+
+test "a line of a remark can fill 80 columns, and a wide character takes two" {
+  with_server(() => {
+    join(["ann", "bob", "eve"])
+    expect_all_hear("ann", "x".repeat(68), ["x".repeat(68)])
+    expect_all_hear("ann", "x".repeat(69), ["x".repeat(68), "x"])
+    expect_all_hear("bob", "町".repeat(35), ["町".repeat(34), "町"])
+  })
+}
+
 test "a newcomer hears only what's said after they've given their name" {
   with_server(() => {
     join(["ann", "bob"])
