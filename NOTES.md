@@ -19,6 +19,7 @@
 13. Talking changes nothing in the town: no courier, parcel, crease or place in the queue.
 14. Any two players who hear the same remarks hear them in the same order.
 15. Nobody else can fold or unfold during my turn.
+16. On an 80-column screen, every row of a remark begins with its speaker's name.
 
 ## Other rules that a player would notice
 
@@ -56,9 +57,11 @@
 
 ### Talking
 - A remark goes to everyone who has given a name, or else it's refused, and only its speaker is told. A refused remark isn't sent later, and holds up none of its speaker's other commands.
-- A player can make 10 remarks at once, and then one a second. The whole town can make 40 at once, and then two a second.
+- A remark is broken at the last space that fits, or within a word if there's none, and the spaces at the break are dropped. Only the ordinary space counts. A word can fill its line exactly, and an accent or an emoji's parts stay together unless they're wider than a line.
+- Where terminals disagree about a width, the wider counts, so each part of a joined emoji does. Characters of ambiguous width, such as Cyrillic letters, take one column.
+- Each line counts as one remark toward the limits on talk. A remark has at most nine, and its refusal says to wait a second even if it needs several.
 - The last 10 of the town's 40 are kept for players who have been in town for ten seconds, and haven't tried to make a remark in that time. So talking without pause, or coming back under new names, doesn't silence them.
-- Each character that could steer a terminal or start a new line becomes a space: control characters other than tab, line and paragraph separators, and marks that change the direction of text. Then any kind of space is taken off the ends.
+- Each character that could steer a terminal or start a new line becomes a space: tabs and other control characters, line and paragraph separators, and marks that change the direction of text. Then any kind of space is taken off the ends.
 - A line that isn't UTF-8 isn't a command, even if it begins with `say`.
 
 ### Couriers

@@ -3,7 +3,7 @@
 pub const introduction = "Carry parcels between addresses, and fold the town to shorten the way.\n"
   + "To begin, type take, and then plan to find your way. Type help for all the commands."
 
-pub type Topic = commands | folds | plans | turns | sides
+pub type Topic = commands | folds | plans | turns | sides | talk
 
 pub fn page(topic: Topic) -> Str {
   match topic {
@@ -26,7 +26,7 @@ pub fn page(topic: Topic) -> Str {
       say TEXT     tell everyone in town, as in: say Mind if I bury the inn?
       who          everyone in town, and their coins
       quit         leave town
-      There's more in help folds, help plans, help turns and help sides.
+      There's more in help folds, help plans, help turns, help sides and help talk.
       """
     :folds => """
       Fold H folds the sheet between columns H and I, and fold 5 between rows 5
@@ -67,6 +67,13 @@ pub fn page(topic: Topic) -> Str {
       column E to K of the flat sheet, and type fold D. When that has landed, type
       fold K. After that one lands, go will find a way through.
       Or type plan, which finds the fastest pair of folds from where you stand.
+      """
+    :talk => """
+      Say tells everyone in town. A long remark is broken into lines of up to 80
+      columns, each with your name, and it's heard whole or not at all.
+      You can say 10 lines at once and then one a second, and the whole town 40 and
+      then two a second. The last 10 of those are kept for players who have been
+      quiet for ten seconds.
       """
   }
 }

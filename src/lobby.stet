@@ -79,15 +79,16 @@ fn Lobby.gossip(edit self, edit tx: Tx, news: Str, now: MonotonicTime) {
   if @gossip_allowance.try_take(gossip_limit, now) is :allowed { @announce(edit tx, news) }
 }
 
-// A remark goes into every outbox in one change, so all who hear it hear it in the same order.
+// A remark goes into every outbox in one change, so its lines arrive together, and all who hear
+// it hear it in the same order.
 fn Lobby.say(edit self, edit tx: Tx, name: Str, typed: Str, now: MonotonicTime) {
   claim identical(@game, old @game) and identical(@plan_requests, old @plan_requests)
 
-  remark = remarks.tidy(typed)
-  if remark.is_empty() { return @tell(edit tx, name, "Say what? As in: say hello.") }
-  match @talk_allowances.spend(name, now) {
+  lines = remarks.lines(name, typed)
+  if lines.is_empty() { return @tell(edit tx, name, "Say what? As in: say hello.") }
+  match @talk_allowances.spend(name, lines.size, now) {
     some(refusal) => @tell(edit tx, name, words.talking_refusal(refusal))
-    none => @announce(edit tx, "{name} says: {remark}")
+    none => for line in lines { @announce(edit tx, line) }
   }
 }
 

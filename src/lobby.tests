@@ -57,7 +57,7 @@ test "a whole town's arrival is announced, and after that two comings or goings 
 
 test "a minute of the longest remarks, under ever new names, fits in a listener's outbox" {
   var tx = Tx.for_test(), state = Crowd(edit tx).state
-  longest = Command.say("x".repeat(252))
+  longest = Command.say(each("x".repeat(252), "xx" + "\u{301}".repeat(125)))  // Five lines, or one.
   residents = List.filled_by(20, i => "resident{i.zero_pad(8)}")
   for name in residents { expect state.join(edit tx, name, after(0s)) }
   for i in 0..=1200 {
@@ -111,7 +111,7 @@ test "at any point in a game, talking changes the town no more than a tick does"
   }
 }
 
-test "whatever is said, a listener gets at most one line, which can't steer their terminal" (
+test "whatever is said, a listener gets only lines of the speaker's, which can't steer a terminal" (
   text: Text,
 ) {
   var tx = Tx.for_test(), crowd = Crowd(edit tx)
@@ -119,10 +119,8 @@ test "whatever is said, a listener gets at most one line, which can't steer thei
   _ = crowd.state.take_outbox("ann")
   crowd.types(edit tx, :bob, "say {text}")
   heard = crowd.state.take_outbox("ann").text
-  expect heard == "" or heard.starts_with("* bob says: ")
-  expect heard.trim_suffix("\n")
-    .char_list()
-    .all(char => char == '\t' or not char.is_unsafe_to_print())
+  expect heard.lines().all(line => line.starts_with("* bob says: "))
+  expect heard.char_list().all(char => char == '\n' or not char.is_unsafe_to_print())
 }
 
 // Things that a player can type, and the most columns that a terminal gives each.

@@ -182,7 +182,11 @@ test "a remark is heard once on both sides of the paper, as it was typed but for
     expect_both_hear("ann", "say Mind if I bury the inn?", "Mind if I bury the inn?")
     expect_both_hear("bob", "SAY No, go ahead.", "No, go ahead.")
     expect_both_hear("ann", "say   Café at H|I,  5 o'clock  ", "Café at H|I,  5 o'clock")
-    expect_both_hear("ann", "say {"é".repeat(126)}\r", "é".repeat(126))
+    expect_both_hear(
+      "ann",
+      "say {"é".repeat(126)}\r",
+      "{"é".repeat(68)}\n* ann says: {"é".repeat(58)}",
+    )
     expect write_bytes("ann", "say {"x".repeat(253)}\n", 1s).is_closed()
     expect receive("bob") == "* ann leaves town.\n"
   })
@@ -288,6 +292,15 @@ test "players who talk at once all hear every remark, in the same order" {
       expect heard[0].lines().filter_map(line => line.strip_prefix("* {name} says: "))
         == ["a", "b", "c"]
     }
+  })
+}
+
+test "the lines of remarks that are made at once don't mix" {
+  with_server(() => {
+    join(["ann", "p0", "p1", "p2"])
+    _ = simulate(only: [], () => tasks.map_index(3, i => send("p{i}", "say {"x".repeat(250)}")))
+    heard = receive("ann")
+    expect heard.lines().chunks_by(line => line[..4]).map(lines => lines.size) == [4, 4, 4]
   })
 }
 

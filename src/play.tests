@@ -727,6 +727,14 @@ test "the help leads to a page on turns" {
   expect session.send("ann", "help turns").join(" ").contains("Type pass")
 }
 
+test "the help leads to a page on talk, which gives each limit" {
+  var session = session_of(["ann"])
+  expect session.send("ann", "help").join(" ").contains("help talk")
+  expect session.send("ann", "help talk")
+    .join(" ")
+    .contains(each("80 columns", "10 lines", "town 40"))
+}
+
 const ask_again = "Others are waiting to fold, so ask again in your turn."
 
 // Asks for a plan, and returns just its answer, which is found as the lobby finds it.

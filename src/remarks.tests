@@ -11,7 +11,7 @@ fn town_of(count: Int) -> Allowances {
 fn Allowances.heard_of(edit self, count: Int, name: Str, elapsed: Duration) -> Int {
   var heard = 0
   for _ in 0..count {
-    if @spend(name, after(elapsed)) is none { heard += 1 }
+    if @spend(name, 1, after(elapsed)) is none { heard += 1 }
   }
 
   heard
@@ -36,6 +36,26 @@ test "a remark that the town refuses costs its speaker none of their own" {
   for i in 0..3 { expect allowances.heard_of(10, "p{i}", 0s) == 10 }
   expect allowances.heard_of(100, "p3", 0s) == 0
   expect allowances.heard_of(100, "p3", 5s) == 10
+}
+
+test "each line counts toward a player's limit, and a remark that's refused costs them none" {
+  var allowances = town_of(1)
+  for _ in 0..2 { expect allowances.spend("p0", 4, after(0s)) is none }
+  expect allowances.spend("p0", 3, after(0s)) == :too_fast
+  expect allowances.heard_of(100, "p0", 0s) == 2
+}
+
+test "each line counts toward the town's limit, and none dips into what's kept for the quiet" {
+  var allowances = town_of(4)
+  for i in 0..3 { expect allowances.spend("p{i}", 9, after(0s)) is none }
+  expect allowances.spend("p3", 4, after(0s)) == :town_is_noisy
+  expect allowances.heard_of(100, "p3", 0s) == 3
+}
+
+test "the remark with the most lines is within a player's limit" {
+  var allowances = town_of(1)
+  most = lines("sixteenletterman", "a{" {"x".repeat(55)} b".repeat(5)}"[..252])
+  expect most.size == 9 and allowances.spend("p0", most.size, after(0s)) is none
 }
 
 test "a full town that talks without pause can't silence a quiet player" {
