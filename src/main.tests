@@ -328,6 +328,40 @@ test "a player who talks too fast is the only one told, and others are still hea
   })
 }
 
+const about_to_move = "The sheet is about to move, so nobody heard that. Try again once it has.\n"
+
+test "remarks can't push a warning off the screen" {
+  with_server(() => {
+    join(["ann", "bob", "eve"])
+    longest = "say {"x".repeat(250)}\n"
+    reply = write("eve", "fold H\n" + longest.repeat(10))
+    expect reply.count("* eve says: ") == 8 and reply.count("You're talking too fast") == 8
+    expect write("bob", longest).count("* bob says: ") == 4
+    expect receive("ann").lines().size == 1 + 12
+    _ = receive("eve")
+    expect send("ann", "say hello") == about_to_move
+    for name in ["bob", "eve"] { expect receive(name) == "" }
+    wait(5s)
+    for name in ["ann", "bob", "eve"] { expect receive(name).starts_with("* The sheet folds") }
+    expect_all_hear("ann", "hello", ["hello"])
+  })
+}
+
+test "visitors can't push a warning off the screen" {
+  with_server(() => {
+    join(["ann", "bob", "eve"])
+    _ = send("ann", "fold H")
+    _ = simulate(only: [], () => tasks.map_index(20, i => write("v{i}", "v{i}\nquit\n")))
+    wait(10s)
+    (during, later) = receive("ann").cut_text("* The sheet folds along H|I.\n")
+    expect during.lines().size == 12 and during.lines().all(line => line.ends_with(" town."))
+    expect later == "You can cross to P1 on the front, outside the mill.\n"
+    expect send("ann", "who").lines().map(line => Text(line[..3])) == ["ann", "bob", "eve"]
+    _ = send("cy", "cy")
+    expect receive("ann") == "* cy comes to town.\n"
+  })
+}
+
 test "of couriers who reach for one parcel at once, exactly one gets it" {
   with_server(() => {
     join(["p0", "p1", "p2"])
