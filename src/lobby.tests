@@ -170,6 +170,67 @@ test "whoever says whatever fits in a line, it's heard whole, with their name on
   expect without_spaces(heard) == without_spaces(typed)
 }
 
+// Counts the lines of remarks, arrivals and departures under each warning whose move is still to
+// come, going only by what Ann is told. A warning goes by its line, as in "H|I".
+type Watch { crowd: Crowd, lines_under: Map<Text, Int> = Map() }
+
+fn Watch.read_news(edit self) {
+  for news in @crowd.state.take_outbox("ann").text.lines() {
+    if news.contains(" says: ") or news.ends_with(" town.") {
+      for line in @lines_under.keys() { @lines_under[line] += 1 }
+      expect @lines_under.all((_, count) => count <= 12)
+    } else if news.words().first_where(word => word.contains("|")) is some(word) {
+      line = word.trim_suffix(".")
+      if news.ends_with(" in 5 seconds.") or news.contains("is slackening") {
+        @lines_under[line] = 0
+      } else if not news.contains("tugs") {
+        expect @lines_under.swap_remove(line) is not none
+      }
+    }
+  }
+}
+
+type Noise = remark(Name, size: u8) | visit | leave(Name)
+
+fn Watch.make(edit self, edit tx: Tx, noise: Noise) {
+  edit state = @crowd.state
+  now = after(@crowd.elapsed)
+  match noise {
+    :visit => {
+      expect state.join(edit tx, "visitor", now)
+      state.leave(edit tx, "visitor", now)
+    }
+    :leave(who) => @crowd.act(edit tx, :leave(who))
+    :remark(who, size) => {
+      _ = state.join(edit tx, who.name, now)
+      state.obey(edit tx, who.name, :say("x".repeat(1 + Int(size))), now)
+      is_hushed = state.take_outbox(who.name).text.contains("The sheet is about to move")
+      @read_news()
+      line_count = remarks.lines(who.name, "x".repeat(1 + Int(size))).size
+      if is_hushed {
+        expect @lines_under.any((_, count) => count + line_count > 12)
+      }
+    }
+  }
+
+  @read_news()
+}
+
+test "however others talk, come and go, at most 12 lines of it follow any warning until its move" (
+  moves: List<(commands.Fold?, u8)>,
+  noises: List<Noise>,
+) {
+  var tx = Tx.for_test(), watch = Watch { crowd: Crowd(edit tx) }
+  for (fold, pause) in moves.first_items(4) {
+    command = fold.map(called => Command.fold(called)) else Command.unfold
+    watch.crowd.state.obey(edit tx, "ann", command, after(watch.crowd.elapsed))
+    for _ in 0..=Int(pause) % 40 {
+      for noise in noises.first_items(4) { watch.make(edit tx, noise) }
+      watch.crowd.elapsed += 900ms  // No tick comes, so a departure can find a move overdue.
+    }
+  }
+}
+
 test "a newcomer sees the sheet as it lies by then, even if no tick has come since" {
   var tx = Tx.for_test(), crowd = Crowd(edit tx)
   fold = commands.Fold { line: helpers.line("H"), is_away: false }
