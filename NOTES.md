@@ -20,6 +20,7 @@
 14. Any two players who hear the same remarks hear them in the same order.
 15. Nobody else can fold or unfold during my turn.
 16. On an 80-column screen, every row of a remark begins with its speaker's name.
+17. At most 12 lines of remarks, arrivals and departures come between a warning and its move.
 
 ## Other rules that a player would notice
 
@@ -60,7 +61,8 @@
 - A remark is broken at the last space that fits, or within a word if there's none, and the spaces at the break are dropped. Only the ordinary space counts. A word can fill its line exactly, and an accent or an emoji's parts stay together unless they're wider than a line.
 - Where terminals disagree about a width, the wider counts, so each part of a joined emoji does. Characters of ambiguous width, such as Cyrillic letters, take one column.
 - Each line counts as one remark toward the limits on talk. A remark has at most nine, and its refusal says to wait a second even if it needs several.
-- The last 10 of the town's 40 are kept for players who have been in town for ten seconds, and haven't tried to make a remark in that time. So talking without pause, or coming back under new names, doesn't silence them.
+- The last 10 of the town's 40 are kept for players who have been in town for ten seconds, and haven't tried to make a remark in that time. So talking without pause, or coming back under new names, doesn't silence them. A remark that's refused only because the sheet is about to move doesn't count as a try.
+- Each warning has its own 12 lines, and where two overlap, a line has to fit under both. An `unfold` is a warning only if its crease opens in five seconds. Otherwise the 12 start when the crease slackens. A short remark can still fit after a long one was refused.
 - Each character that could steer a terminal or start a new line becomes a space: tabs and other control characters, line and paragraph separators, and marks that change the direction of text. Then any kind of space is taken off the ends.
 - A line that isn't UTF-8 isn't a command, even if it begins with `say`.
 
@@ -78,5 +80,5 @@
 
 ### Connections
 - The town holds 256 connections. Once 192 are taken, an Internet address that has 128 gets no more. When it's full, a newcomer takes the place of a visitor who has typed nothing in their first five seconds.
-- Arrivals and departures are announced up to 256 at once, and then two a second. The rest go unannounced, though `who` is always right. No other news is ever dropped.
+- Arrivals and departures are announced up to 256 at once, and then two a second, so long as they fit under a warning. The rest go unannounced, though `who` is always right. No other news is ever dropped.
 - A player is disconnected after 30 minutes without typing (one minute before giving a name), for a line of over 256 bytes, or for not reading what they're sent: when 64 KB is waiting beyond what their connection holds, or it takes nothing for a minute.

@@ -139,6 +139,13 @@ pub fn Folds.next_move_at(self) -> MonotonicTime? {
   if @call is some(call) { call.lands_at } else { @creases.last()?.relaxes_at }
 }
 
+// When each move is due that has had its warning and hasn't been made yet.
+pub fn Folds.warned_moves(self) -> List<MonotonicTime> {
+  var times = @creases.filter(crease => crease.is_warned).map(crease => crease.relaxes_at)
+  if @call is some(call) { times.push(call.lands_at) }
+  times
+}
+
 // Starts the warning for a fold.
 pub fn Folds.call_fold(edit self, line: Line, way: Way, now: MonotonicTime) fails Refusal {
   claim @history() == (old self).history()

@@ -74,6 +74,8 @@ pub fn page(topic: Topic) -> Str {
       You can say 10 lines at once and then one a second, and the whole town 40 and
       then two a second. The last 10 of those are kept for players who have been
       quiet for ten seconds.
+      From a five-second warning until the sheet moves, at most 12 lines of remarks,
+      arrivals and departures go out in all, so that the warning stays in view.
       """
   }
 }

@@ -6,6 +6,7 @@ import shared_state { SharedState, Table, Tx, Visitor }
 import tasks
 import ./commands { Command }
 import ./creases
+import ./hush { Hush }
 import ./plans { Advice, Question }
 import ./play { Message }
 import ./remarks { Allowances }
@@ -36,6 +37,7 @@ pub type Lobby {
   pub readonly plan_requests: Requests = requests.new(),
   gossip_allowance: Bucket = Bucket.full(gossip_limit, MonotonicTime.distant_past()),
   talk_allowances: Allowances = remarks.new(),
+  hush: Hush = hush.new(),
 }
   // A player who leaves or is sent something doesn't reach the folds.
   claim every method except [obey, advance, join] { @game.folds == (old @game).folds }
@@ -73,10 +75,23 @@ fn Lobby.announce(edit self, edit tx: Tx, news: Str) {
   for name in @outboxes.keys() { @tell(edit tx, name, "* {news}") }
 }
 
+fn Lobby.has_room_for(self, lines: [Text]) -> Bool { @hush.has_room(@game.folds, lines.size) }
+
+// Every remark, arrival and departure goes out through this.
+fn Lobby.chatter(edit self, edit tx: Tx, lines: [Text]) {
+  proved require @has_room_for(lines)
+
+  @hush.count(@game.folds, lines.size)
+  for line in lines { @announce(edit tx, line) }
+}
+
 // The game's rules set the pace of its own news, but anyone can come and go as fast as they like.
 // So news of that is dropped before it can crowd out a warning.
 fn Lobby.gossip(edit self, edit tx: Tx, news: Str, now: MonotonicTime) {
-  if @gossip_allowance.try_take(gossip_limit, now) is :allowed { @announce(edit tx, news) }
+  lines: List<Text> = [news]
+  if @has_room_for(lines) and @gossip_allowance.try_take(gossip_limit, now) is :allowed {
+    @chatter(edit tx, lines)
+  }
 }
 
 // A remark goes into every outbox in one change, so its lines arrive together, and all who hear
@@ -86,9 +101,9 @@ fn Lobby.say(edit self, edit tx: Tx, name: Str, typed: Str, now: MonotonicTime) 
 
   lines = remarks.lines(name, typed)
   if lines.is_empty() { return @tell(edit tx, name, "Say what? As in: say hello.") }
-  match @talk_allowances.spend(name, lines.size, now) {
+  match @talk_allowances.spend(name, lines.size, now, has_room: @has_room_for(lines)) {
     some(refusal) => @tell(edit tx, name, words.talking_refusal(refusal))
-    none => for line in lines { @announce(edit tx, line) }
+    none => @chatter(edit tx, lines)
   }
 }
 

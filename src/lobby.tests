@@ -231,6 +231,37 @@ test "however others talk, come and go, at most 12 lines of it follow any warnin
   }
 }
 
+// How many lines Ann gets about so many visits at that time.
+fn Crowd.lines_about_visits(edit self, edit tx: Tx, count: Int, elapsed: Duration) -> Int {
+  @elapsed = elapsed
+  for _ in 0..count {
+    expect @state.join(edit tx, "visitor", after(elapsed))
+    @state.leave(edit tx, "visitor", after(elapsed))
+  }
+
+  @state.take_outbox("ann").text.count("* visitor ")
+}
+
+test "warnings that overlap each have their own 12 lines" {
+  var tx = Tx.for_test(), crowd = Crowd(edit tx)
+  crowd.state.obey(edit tx, "ann", commands.parse("fold H") else panic("a fold"), after(0s))
+  crowd.state.obey(edit tx, "ann", commands.parse("fold 5") else panic("a fold"), after(28s))
+
+  // The creases open at 93s and 95s.
+  for (elapsed, visits, lines) in [(88s, 4, 8), (90s, 20, 4), (93s, 20, 8), (95s, 20, 40)] {
+    expect crowd.lines_about_visits(edit tx, visits, elapsed) == lines
+  }
+}
+
+test "a tug is a warning only if the crease opens in five seconds" {
+  var tx = Tx.for_test(), crowd = Crowd(edit tx)
+  crowd.state.obey(edit tx, "ann", commands.parse("fold H") else panic("a fold"), after(0s))
+  (tugged_at, lines) = each((14s, 40), (15s, 12))
+  crowd.state.obey(edit tx, "ann", :unfold, after(tugged_at))
+  expect crowd.lines_about_visits(edit tx, 20, tugged_at) == lines
+  expect crowd.lines_about_visits(edit tx, 20, 15s) == if lines == 12 { 0 } else { 12 }
+}
+
 test "a newcomer sees the sheet as it lies by then, even if no tick has come since" {
   var tx = Tx.for_test(), crowd = Crowd(edit tx)
   fold = commands.Fold { line: helpers.line("H"), is_away: false }

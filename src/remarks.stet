@@ -72,7 +72,7 @@ fn columns(char: Char) -> Int {
   }
 }
 
-pub type Refusal = too_fast | town_is_noisy
+pub type Refusal = too_fast | town_is_noisy | sheet_is_moving
 
 // `quiet_since` is when they came to town, or last tried to make a remark.
 type Speaker { bucket: Bucket, quiet_since: MonotonicTime }
@@ -91,15 +91,28 @@ pub fn Allowances.add(edit self, name: Str, now: MonotonicTime) {
 
 pub fn Allowances.remove(edit self, name: Str) { @speakers.remove(name) }
 
-// Counts each line of a remark, or else counts none and returns why it can't be made.
-pub fn Allowances.spend(edit self, name: Str, line_count: Size, now: MonotonicTime) -> Refusal? {
-  edit speaker = @speakers.at_to_edit(name)
-  out_of_reach = if now - speaker.quiet_since >= quiet_time { 0 } else { kept_for_the_quiet }
-  speaker.quiet_since = now
+// Counts each line of a remark, or else counts none and returns why it can't be made. `has_room` is
+// whether it fits under the sheet's warnings. One that's refused only for that costs nothing, not
+// even its speaker's quiet.
+pub fn Allowances.spend(
+  edit self,
+  name: Str,
+  line_count: Size,
+  now: MonotonicTime,
+  has_room: Bool,
+) -> Refusal? {
+  claim has_room or result is not none
 
+  edit speaker = @speakers.at_to_edit(name)
   var town = @town else Bucket.full(town_limit, now)
-  if town.remaining(town_limit, now) - out_of_reach < line_count { return :town_is_noisy }
-  if speaker.bucket.remaining(speaker_limit, now) < line_count { return :too_fast }
+  out_of_reach = if now - speaker.quiet_since >= quiet_time { 0 } else { kept_for_the_quiet }
+  is_noisy = town.remaining(town_limit, now) - out_of_reach < line_count
+  is_too_fast = speaker.bucket.remaining(speaker_limit, now) < line_count
+  if not (is_noisy or is_too_fast or has_room) { return :sheet_is_moving }
+
+  speaker.quiet_since = now
+  if is_noisy { return :town_is_noisy }
+  if is_too_fast { return :too_fast }
   for _ in 0..line_count {
     _ = speaker.bucket.try_take(speaker_limit, now)
     _ = town.try_take(town_limit, now)

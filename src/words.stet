@@ -36,8 +36,9 @@ pub fn progress(made: Progress, paper: Sheet, spot: Spot) -> Text? {
 }
 
 pub table talking_refusal(refusal: remarks.Refusal) -> Str {
-  :too_fast      => "You're talking too fast, so nobody heard that. Wait a second, and try again."
-  :town_is_noisy => "The town is too noisy, so nobody heard that. Wait ten seconds, and try again."
+  :too_fast        => "You're talking too fast, so nobody heard that. Wait a second, and try again."
+  :town_is_noisy   => "The town is too noisy, so nobody heard that. Wait ten seconds, and try again."
+  :sheet_is_moving => "The sheet is about to move, so nobody heard that. Try again once it has."
 }
 
 pub table walking_refusal(refusal: couriers.Refusal) -> Str {

@@ -29,6 +29,13 @@ fn remarks_in(text: Str) -> List<Text> {
   text.lines().filter(line => line.contains(" says: ")).map(line => Text(line))
 }
 
+fn flood(talkers: [net.Conn]) {
+  for talker in talkers {
+    for i in 0..100 { talker.add("say {i.zero_pad(252)}\n".bytes) }
+    talker.add("pass\n".bytes)
+  }
+}
+
 fn main() {
   program = Env.get("PROGRAM") else panic("PROGRAM isn't set")
   port = settings.port("PORT") else panic("PORT isn't set")
@@ -44,24 +51,32 @@ fn main() {
 
   began = Clock.monotonic()
   ann.add("fold H\n".bytes)
-  for talker in talkers {
-    for i in 0..100 { talker.add("say {i.zero_pad(252)}\n".bytes) }
-    talker.add("pass\n".bytes)
-  }
-
+  _ = await_text(ann, "* ann calls a fold along H|I.")
+  flood(talkers)
   var heard = await_text(ann, "* The sheet folds along H|I.")
   taken = Clock.monotonic() - began
   Console.print("a fold: {taken}")
   if taken < 5s or taken > 5500ms { panic("that should take from 5s to 5.5s") }
 
-  // The reply to `pass` shows that a talker's remarks have all been dealt with.
+  // Each remark has five lines, so two fit under the warning.
+  if remarks_in(heard.cut_text("* The sheet folds").0).size != 10 {
+    panic("that isn't what fits under a warning")
+  }
+
+  // The reply to `pass` shows that a talker's remarks have all been dealt with. The second flood
+  // meets only the limits on talk.
   var transcripts = talkers.map(talker => await_text(talker, "You aren't in the queue."))
+  flood(talkers)
+  for i, talker in talkers {
+    transcripts[i].add(await_text(talker, "You aren't in the queue."))
+  }
+
   _ = tasks.sleep(began + 10s - Clock.monotonic())
   ann.add("say Is that all?\n".bytes)
   last = "* ann says: Is that all?\n"
   heard.add(await_text(ann, last))
   remarks = remarks_in(heard)
-  Console.print("{remarks.size} remarks were heard")
+  Console.print("{remarks.size} lines of remarks were heard")
   if remarks.size < 30 or remarks.size > 40 + 2 * (Clock.monotonic() - began).seconds() {
     panic("that isn't the town's pace")
   }
