@@ -444,6 +444,26 @@ test "a line can have 256 bytes, and no more" {
   })
 }
 
+const line_ignored = "That line is too long, so it was ignored. The limit is 256 bytes.\n"
+
+test "a remark that's too long costs its speaker no coins" {
+  with_server(() => {
+    join(["ann", "bob", "eve"])
+    _ = write("ann", "take\nfold H\n")
+    wait(5s)
+    expect send("ann", "go").contains("You have 37 coins.")
+    for name in ["bob", "eve"] { _ = receive(name) }
+    expect send("ann", "say {"ж".repeat(127)}") == line_ignored
+    for name in ["bob", "eve"] { expect receive(name) == "" }
+    expect send("ann", "who").starts_with("ann: 37 coins,")
+    expect_all_hear("ann", "ж".repeat(126), ["ж".repeat(68), "ж".repeat(58)])
+
+    reply = write_bytes("ann", "{"x".repeat(5000)}\n", 1s)
+    expect reply.bytes() == "That line is too long. Goodbye.\n" and reply.is_closed()
+    expect receive("bob") == "* ann leaves town.\n"
+  })
+}
+
 test "a player can be quiet for 30 minutes, counted from what they last typed and not from news" {
   with_server(() => {
     join(["ann", "bob"])
