@@ -464,6 +464,28 @@ test "a remark that's too long costs its speaker no coins" {
   })
 }
 
+test "any line of 257 to 4,096 bytes is ignored whole, however it arrives" (
+  start: Text,
+  filler: u8,
+  extra: u16,
+  split_at: u16,
+  is_crlf: Bool,
+) {
+  size = 257 + Int(extra) % (4097 - 257)
+  typed = concat([each("", "quit ", "say "), start, List.filled(size, filler), " quit"])
+  var line = typed.map(byte => if byte is '\n' | '\r' { u8(32) } else { byte })
+  line.remove_range(size - 5, line.size - 5)
+  line.extend(if is_crlf { "\r\nwho\n" } else { "\nwho\n" })
+  with_server(() => {
+    join(["ann", "bob"])
+    at = Int(split_at) % size
+    expect write_bytes("ann", line[..at], 200ms).bytes() == ""
+    expect write_bytes("ann", line[at..], 200ms).bytes()
+      == "{line_ignored}ann: 0 coins, at A1 front\nbob: 0 coins, at E7 back\n"
+    expect receive("bob") == ""
+  })
+}
+
 test "a player can be quiet for 30 minutes, counted from what they last typed and not from news" {
   with_server(() => {
     join(["ann", "bob"])
