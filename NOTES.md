@@ -81,4 +81,5 @@
 ### Connections
 - The town holds 256 connections. Once 192 are taken, an Internet address that has 128 gets no more. When it's full, a newcomer takes the place of a visitor who has typed nothing in their first five seconds.
 - Arrivals and departures are announced up to 256 at once, and then two a second, so long as they fit under a warning. The rest go unannounced, though `who` is always right. No other news is ever dropped.
-- A player is disconnected after 30 minutes without typing (one minute before giving a name), for a line of over 256 bytes, or for not reading what they're sent: when 64 KB is waiting beyond what their connection holds, or it takes nothing for a minute.
+- A line's ending doesn't count toward its size. One that's too long gets the same answer even if it's blank or isn't UTF-8.
+- A player is disconnected after 30 minutes without typing (one minute before giving a name), for a line of over 4,096 bytes (256 before giving a name), or for not reading what they're sent: when 64 KB is waiting beyond what their connection holds, or it takes nothing for a minute.

@@ -76,6 +76,8 @@ pub fn page(topic: Topic) -> Str {
       quiet for ten seconds.
       From a five-second warning until the sheet moves, at most 12 lines of remarks,
       arrivals and departures go out in all, so that the warning stays in view.
+      Any line that you type can have 256 bytes, and letters outside ASCII take two
+      to four each. A longer line is ignored, and one over 4,096 disconnects you.
       """
   }
 }

@@ -187,8 +187,8 @@ test "a remark is heard once on both sides of the paper, as it was typed but for
       "say {"é".repeat(126)}\r",
       "{"é".repeat(68)}\n* ann says: {"é".repeat(58)}",
     )
-    expect write_bytes("ann", "say {"x".repeat(253)}\n", 1s).is_closed()
-    expect receive("bob") == "* ann leaves town.\n"
+    expect send("ann", "say {"x".repeat(253)}") == line_ignored
+    expect receive("bob") == ""
   })
 }
 
@@ -427,18 +427,22 @@ test "a typing mistake is forgiven, but an endless line isn't" {
     join(["ann"])
     expect send("ann", "dance").starts_with("That isn't a command.")
     expect send("ann", "  ") == ""
-    reply = write_bytes("ann", "x".repeat(1000), 1s)
+    reply = write_bytes("ann", "x".repeat(5000), 1s)
     expect reply.bytes() == "That line is too long. Goodbye.\n" and reply.is_closed()
   })
 }
 
-test "a line can have 256 bytes, and no more" {
+test "a line can have 256 bytes, and a player's is ignored up to 4,096" {
   ending = each("\n", "\r\n")
   with_server(() => {
     join(["ann"])
     expect write("ann", "who".pad_end(256) + ending) == "ann: 0 coins, at A1 front\n"
-    for connection in ["ann", "nameless"] {
-      reply = write_bytes(connection, "bob".pad_end(257) + ending, 1s)
+    for line in ["who".pad_end(257), " ".repeat(257), "who".pad_end(4096)] {
+      expect write("ann", line + ending) == line_ignored
+    }
+
+    for (connection, size) in [("ann", 4097), ("nameless", 257)] {
+      reply = write_bytes(connection, "bob".pad_end(size) + ending, 1s)
       expect reply.bytes().ends_with("That line is too long. Goodbye.\n") and reply.is_closed()
     }
   })

@@ -732,7 +732,7 @@ test "the help leads to a page on talk, which gives each limit" {
   expect session.send("ann", "help").join(" ").contains("help talk")
   expect session.send("ann", "help talk")
     .join(" ")
-    .contains(each("80 columns", "10 lines", "town 40", "12 lines"))
+    .contains(each("80 columns", "10 lines", "town 40", "12 lines", "256 bytes", "4,096"))
 }
 
 const ask_again = "Others are waiting to fold, so ask again in your turn."

@@ -7,6 +7,7 @@ import ./commands
 import ./lobby { Shared }
 
 const max_line_size = 256
+const max_ignored_size = 4096  // A player who sends a longer line than this is disconnected.
 const max_players = 256
 const player_idle_timeout = 30m
 const plan_patience = 250ms  // How long a player's next line waits for a plan in a busy town.
@@ -48,10 +49,14 @@ pub fn handle_connection(edit connection: listener.Connection) {
       continue
     }
 
-    line = connection.read_line_or(max_line_size, lobby.output_for(name), () => has_output(name))
+    line = connection.read_line_or(max_ignored_size, lobby.output_for(name), () => has_output(name))
       else continue
     if unanswered_plans(name) == 0 { patience_ends = Clock.monotonic() + plan_patience }
-    if not line.trim().is_empty() { handle_line(name, line) }
+    if line.size > max_line_size {
+      ignore_line(name)
+    } else if not line.trim().is_empty() {
+      handle_line(name, line)
+    }
   }
 }
 
@@ -97,6 +102,11 @@ fn handle_line(name: Str, line: [u8]) {
     some(command) => state.obey(edit tx, name, command, Clock.monotonic())
     none => state.tell(edit tx, name, "That isn't a command. Type help to see them.")
   })
+}
+
+fn ignore_line(name: Str) {
+  reply = "That line is too long, so it was ignored. The limit is {max_line_size} bytes."
+  shared_state.change(Shared, (state, tx) => state.tell(edit tx, name, reply))
 }
 
 // The listener calls this whenever a connection ends, unless handle_connection returned normally.
