@@ -736,6 +736,7 @@ test "the help leads to a page on talk, which gives each limit" {
 }
 
 const ask_again = "Others are waiting to fold, so ask again in your turn."
+const your_turn_now = "It's your turn now. Others are waiting, and may fold before you finish."
 
 // Asks for a plan, and returns just its answer, which is found as the lobby finds it.
 fn Session.plan(edit self, name: Str, place: Str = "") -> List<Text> {
@@ -840,6 +841,38 @@ test "a plan uncovers a door only to deliver there, and says if others are waiti
   if queued == "bob" {
     expect session.send("ann", "fold 5")[0].starts_with("It's bob's turn")
   }
+}
+
+test "in a player's own turn, a plan doesn't tell them to wait for it" {
+  var session = session_of(["ann", "bob", "eve"])
+  _ = session.send("eve", "fold 5")
+  for name in ["ann", "bob"] { _ = session.send(name, "fold H") }
+
+  // She's first, but it's not her turn.
+  expect session.plan("ann", "glasshouse").last() == ask_again
+  session.wait(5)
+  expect session.turn_news("ann") == [your_turn]
+  expect session.plan("ann", "glasshouse")[2..] == [your_turn_now]
+  expect session.plan("ann", "inn").size == 2
+  expect session.plan("bob", "school").last() == ask_again
+  _ = session.send("bob", "pass")
+  expect session.plan("ann", "glasshouse").size == 2
+}
+
+// Ann stands at the mill with its parcel, and her own fold has buried its door.
+fn session_at_buried_mill() -> Session {
+  var session = session_of(["ann", "bob", "cy"])
+  for line in ["take", "fold L", "go"] { _ = session.send("ann", line) }
+  session.wait(40)
+  session
+}
+
+test "a plan that only unfolds says if others are waiting, as one with a fold does" {
+  var session = session_at_buried_mill()
+  (first, second, ending) = each(("ann", "bob", your_turn_now), ("bob", "ann", ask_again))
+  for name in ["cy", first, second] { _ = session.send(name, "fold 9") }
+  session.wait(5)
+  expect session.plan("ann")[1..] == ["Fastest, 20 seconds: unfold, unfold.", ending]
 }
 
 test "a plan uses a crease that's about to open, while it lasts" {
