@@ -875,6 +875,29 @@ test "a plan that only unfolds says if others are waiting, as one with a fold do
   expect session.plan("ann")[1..] == ["Fastest, 20 seconds: unfold, unfold.", ending]
 }
 
+test "whoever is waiting, what a plan says about turns agrees with what a fold would be told" (
+  moves: List<Move>,
+  callers: List<Name>,
+  is_waiting: Bool,
+) {
+  var umpire = Umpire { session: session_at_buried_mill() }
+  for who in Name.all { _ = umpire.session.read_lines(who.name) }
+  for move in moves.first_items(4) { umpire.watch(move) }
+  for who in callers.first_items(4) { umpire.watch(:fold(who, :five)) }
+  if not is_waiting { umpire.watch(:wait(5)) }
+
+  answer = umpire.session.plan("ann", each("mill", "o1"))
+  moves_sheet = answer.any(line => line.contains(" seconds: ") and line.contains("fold"))
+  is_her_turn = umpire.session.send("bob", "fold 5").last()?.starts_with("It's ann's turn") == true
+  expected: List<Text> = if moves_sheet and umpire.waiting.any(name => name != "ann") {
+    [if is_her_turn { your_turn_now } else { ask_again }]
+  } else {
+    []
+  }
+
+  expect answer.filter(line => line.contains("turn")) == expected
+}
+
 test "a plan uses a crease that's about to open, while it lasts" {
   var session = session_of(["ann"])
   for line in ["take", "fold H"] { _ = session.send("ann", line) }
