@@ -45,7 +45,8 @@ pub fn page(topic: Topic) -> Str {
       as the sheet has moved. For wait, type nothing until the waiting fold lands or
       a crease opens. For go, name the same place that you gave to plan.
       A plan leaves no time to spare, so ask again if a move is refused or comes
-      too late.
+      too late. If it has a fold or an unfold and others are waiting to fold, ask
+      again in your turn. Even then, they may fold before you finish.
       If its folds would bury where another courier is bound, you're also shown the
       kindest way, which is the fastest that doesn't.
       """

@@ -201,9 +201,15 @@ pub fn plan(game: Town, viewer: Str, goal: Spot, advice: Advice) -> Text {
   }
 
   // A kinder way is only shown beside a fastest one that has a fold.
-  if advice.fastest.moves.any(move => move is :fold(_))
+  if advice.fastest.moves.any(move => move is :fold(_) | :unfold)
       and game.turns.queue.any(name => name != viewer) {
-    lines.push("Others are waiting to fold, so ask again in your turn.")
+    lines.push(
+      if game.turns.player() == viewer {
+        "It's your turn now. Others are waiting, and may fold before you finish."
+      } else {
+        "Others are waiting to fold, so ask again in your turn."
+      }
+    )
   }
 
   lines.join("\n")
