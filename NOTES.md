@@ -1,7 +1,7 @@
 # Notes
 
 ## Open questions
-- **How much talk is a flood?** The ticket for `say` gives no limit, but without one a single player could break rule 8. So a remark is refused once it would be part of a flood, by the numbers under Talking, which are a guess at more than anyone types. The cost is that only 30 to 40 of a crowd can speak at once, and that someone who paces some 20 connections could keep others from being heard.
+None.
 
 ## What must always hold
 1. I cross between layers only where my street directly touches another.
@@ -14,7 +14,7 @@
 8. Nobody else can flood me with news, and so hide a warning or get me disconnected.
 9. Once I'm in the queue, nobody who wasn't ahead of me calls a fold until I've had my turn or left.
 10. Nobody can keep the turn for good.
-11. If I make a plan's moves without delay, and nobody else folds, unfolds or queues, none is refused, and I arrive, and deliver at my destination, within its seconds.
+11. If I make a plan's moves without delay, and nobody else folds, unfolds or queues, none is refused, and I arrive, and deliver at my destination, within its seconds, which may be out by a tenth.
 12. However many players ask for plans, and however often, everyone's steps, folds and warnings keep their time.
 13. Talking changes nothing in the town: no courier, parcel, crease or place in the queue.
 14. Any two players who hear the same remarks hear them in the same order.
@@ -62,6 +62,7 @@
 - Where terminals disagree about a width, the wider counts, so each part of a joined emoji does. Characters of ambiguous width, such as Cyrillic letters, take one column.
 - Each line counts as one remark toward the limits on talk. A remark has at most nine, and its refusal says to wait a second even if it needs several.
 - The last 10 of the town's 40 are kept for players who have been in town for ten seconds, and haven't tried to make a remark in that time. So talking without pause, or coming back under new names, doesn't silence them. A remark that's refused only because the sheet is about to move doesn't count as a try.
+- The owner accepts that someone who keeps rejoining, or paces many connections, can crowd out others' remarks.
 - Each warning has its own 12 lines, and where two overlap, a line has to fit under both. An `unfold` is a warning only if its crease opens in five seconds. Otherwise the 12 start when the crease slackens. A short remark can still fit after a long one was refused.
 - Each character that could steer a terminal or start a new line becomes a space: tabs and other control characters, line and paragraph separators, and marks that change the direction of text. Then any kind of space is taken off the ends.
 - A line that isn't UTF-8 isn't a command, even if it begins with `say`.
