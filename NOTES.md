@@ -1,7 +1,7 @@
 # Notes
 
 ## Open questions
-None.
+- **Should a player be able to undo my first fold in their own turn?** Nobody can spoil my turn now, but the other side takes two folds, and so two turns. If eve queues during my turn, hers comes between them, and she can `unfold` in it. She can do that every time. The ticket lets a turn's player unfold, so that stands.
 
 ## What must always hold
 1. I cross between layers only where my street directly touches another.
