@@ -1,8 +1,5 @@
 # Notes
 
-## Open questions
-- **Should a player be able to undo my first fold in their own turn?** Nobody can spoil my turn now, but the other side takes two folds, and so two turns. If eve queues during my turn, hers comes between them, and she can `unfold` in it. She can do that every time. The ticket lets a turn's player unfold, so that stands.
-
 ## What must always hold
 1. I cross between layers only where my street directly touches another.
 2. Undoing a fold puts every square back exactly: its position, its facing and its place in the stack.
@@ -81,6 +78,6 @@
 
 ### Connections
 - The town holds 256 connections. Once 192 are taken, an Internet address that has 128 gets no more. When it's full, a newcomer takes the place of a visitor who has typed nothing in their first five seconds.
-- Arrivals and departures are announced up to 256 at once, and then two a second, so long as they fit under a warning. The rest go unannounced, though `who` is always right. No other news is ever dropped.
+- Arrivals and departures are announced up to 256 at once, and then two a second, so long as they fit under a warning. A server's first 64 don't count toward that, so its first player can hear of 319 at once. The rest go unannounced, though `who` is always right. No other news is ever dropped.
 - A line's ending doesn't count toward its size. One that's too long gets the same answer even if it's blank or isn't UTF-8.
 - A player is disconnected after 30 minutes without typing (one minute before giving a name), for a line of over 4,096 bytes (256 before giving a name), or for not reading what they're sent: when 64 KB is waiting beyond what their connection holds, or it takes nothing for a minute.

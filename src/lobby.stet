@@ -21,7 +21,9 @@ const tick = 100ms
 const output_added = tasks.Notify.new()
 const plan_requested = tasks.Notify.new()
 
-// How often arrivals and departures are announced. A whole town can arrive at once.
+// How often arrivals and departures are announced. A whole town can arrive at once. A server's
+// first 64 don't count, so a fresh one announces up to 320 at once. That's because the bucket dates
+// from the distant past, and is full again after each of the 64 takes that bring it up to date.
 const gossip_limit = BucketLimit { n: 2, per: 1s, burst: 256 }
 
 // What a player has yet to be sent. If `is_last` is set, the connection ends after that.

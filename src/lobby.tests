@@ -242,6 +242,14 @@ fn Crowd.lines_about_visits(edit self, edit tx: Tx, count: Int, elapsed: Duratio
   @state.take_outbox("ann").text.count("* visitor ")
 }
 
+test "a fresh server announces 319 comings and goings at once to its first player, and later 256" {
+  var tx = Tx.for_test(), crowd = Crowd { state: Lobby { game: Frozen.of(town.new(1)) } }
+  started = Clock.monotonic() + 1m - after(0s)  // The machine has been up for a minute.
+  expect crowd.state.join(edit tx, "ann", after(started))
+  expect crowd.lines_about_visits(edit tx, 300, started) == 319
+  expect crowd.lines_about_visits(edit tx, 300, started + 3m) == 256
+}
+
 test "warnings that overlap each have their own 12 lines" {
   var tx = Tx.for_test(), crowd = Crowd(edit tx)
   crowd.state.obey(edit tx, "ann", commands.parse("fold H") else panic("a fold"), after(0s))
