@@ -49,6 +49,43 @@ test "a courier keeps walking while the player says nothing" {
   })
 }
 
+test "a player is told once that too many steps are waiting, and stop drops them all" {
+  with_server(() => {
+    join(["ann", "bob", "eve"])
+    expect write("ann", "e\nw\n".repeat(51)).lines() == [
+      "You walk east to B1 on the front.",
+      "You have too many steps waiting. Type stop to drop them.",
+    ]
+    expect send("ann", "stop") == "You stop at B1 on the front.\n"
+    wait(2m)
+    expect receive("ann") == ""
+  })
+}
+
+test "a courier whose way goes with a crease is told so, and stays on their own side" {
+  with_server(() => {
+    join(["ann", "bob", "eve"])
+    for line in ["fold K", "fold D"] {
+      _ = send("ann", line)
+      wait(5s)
+    }
+
+    _ = receive("bob")
+    tugged = Clock.monotonic()
+    _ = send("ann", "unfold")
+    while not receive("bob").contains("The crease at D|E is slackening") {
+      expect Clock.monotonic() < tugged + 15s
+    }
+
+    expect send("bob", "go mill")
+      == "You set out for P1 on the front, outside the mill: 32 steps.\n"
+    wait(40s)
+    (_, later) = receive("bob").cut_text("* The crease at D|E opens.\n")
+    expect later?.starts_with("The sheet has moved, and your way is gone. You stop at") == true
+    expect send("bob", "who").lines()[1].ends_with(" back")
+  })
+}
+
 // The players hear nothing until `time`, and have all heard `news` a tenth of a second after it.
 fn expect_news_at(time: MonotonicTime, names: [Str], news: Str) {
   wait(time - 10ms - Clock.monotonic())
@@ -82,6 +119,21 @@ test "a fold lands though its caller has left, a newcomer is warned, and the cre
     close("bob")
     wait(10s)
     expect send("cy", "cy").contains("The crease at H|I opens in 80 seconds.")
+  })
+}
+
+test "a step tells of its crossing, and an unfold that comes second is refused and gets no place" {
+  with_server(() => {
+    join(["ann", "bob", "eve"])
+    _ = send("ann", "fold H")
+    wait(5s)
+    for name in ["ann", "bob"] { _ = receive(name) }
+    expect send("ann", "e")
+      == "You walk east to B1 on the front. You can cross to O1 on the front.\n"
+    expect send("bob", "unfold").starts_with("* bob tugs at the crease at H|I.")
+    _ = receive("eve")
+    expect send("eve", "unfold") == "The last crease is about to open already.\n"
+    expect send("eve", "pass") == "You aren't in the queue.\n"
   })
 }
 
@@ -122,6 +174,30 @@ test "a quiet player's turn begins with the landing, and passes to the next ten 
     wait(called + 15s + 200ms - Clock.monotonic())
     expect write_bytes("bob", "", 1ms).bytes() == "Your turn to fold has passed.\n"
     expect write_bytes("ann", "", 1ms).bytes() == "It's your turn to fold, for 10 seconds.\n"
+  })
+}
+
+test "a player may unfold in their own turn, though it comes between another's two folds" {
+  with_server(() => {
+    join(["ann", "bob", "eve"])
+    _ = send("bob", "fold H")
+    for name in ["ann", "eve"] { _ = send(name, "fold 5") }
+    wait(5s)
+    expect receive("ann").ends_with("It's your turn to fold, for 10 seconds.\n")
+    called = Clock.monotonic()
+    expect send("ann", "fold 5") == "* ann calls a fold along 5|6. It lands in 5 seconds.\n"
+    expect send("ann", "fold D").ends_with("You are number 2 in the queue.\n")
+    wait(called + 5s + 100ms - Clock.monotonic())
+    expect receive("eve").ends_with("It's your turn to fold, for 10 seconds.\n")
+    expect send("eve", "unfold") == "* eve tugs at the crease at 5|6. It opens in 15 seconds.\n"
+    _ = receive("ann")
+    expect send("ann", "fold D")
+      == "The last crease is about to open, and won't hold another fold. "
+        + "You are number 2 in the queue.\n"
+    wait(15s)
+    (before, later) = receive("eve").cut_text("* The crease at 5|6 opens.\n")
+    expect not before.contains("turn")
+    expect later?.ends_with("It's your turn to fold, for 10 seconds.\n") == true
   })
 }
 
@@ -362,6 +438,20 @@ test "visitors can't push a warning off the screen" {
   })
 }
 
+test "a parcel can be put down and taken again by its number, and nobody else is told" {
+  with_server(() => {
+    join(["ann", "bob", "eve"])
+    _ = send("ann", "take")
+    expect send("ann", "look").contains("\nYou carry a parcel for the mill (P1 front), 37 coins.\n")
+    expect send("bob", "who").starts_with("ann: 0 coins, at A1 front, bound for the mill\n")
+    _ = send("ann", "e")
+    expect send("ann", "drop") == "You put down parcel 1.\n"
+    expect send("ann", "take 13") == "There's no such parcel here. Type jobs to find one.\n"
+    expect send("ann", "take 1") == "You take parcel 1, for the mill (P1 front), 37 coins.\n"
+    expect receive("bob") == ""
+  })
+}
+
 test "of couriers who reach for one parcel at once, exactly one gets it" {
   with_server(() => {
     join(["p0", "p1", "p2"])
@@ -429,6 +519,18 @@ test "a typing mistake is forgiven, but an endless line isn't" {
     expect send("ann", "  ") == ""
     reply = write_bytes("ann", "x".repeat(5000), 1s)
     expect reply.bytes() == "That line is too long. Goodbye.\n" and reply.is_closed()
+  })
+}
+
+test "a line that isn't UTF-8 is no command, and help knows only its own topics" {
+  with_server(() => {
+    join(["ann", "bob", "eve"])
+    not_a_command = "That isn't a command. Type help to see them.\n"
+    expect write_bytes("ann", concat(["say caf", [u8(0xe9)], "\n"]), 200ms).bytes() == not_a_command
+    for name in ["bob", "eve"] { expect receive(name) == "" }
+    expect send("ann", "help moon") == not_a_command
+    expect send("ann", "?") == send("ann", "help")
+    expect send("ann", "help folds").starts_with("Fold H folds the sheet between columns H and I")
   })
 }
 
