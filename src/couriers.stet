@@ -8,20 +8,22 @@ const pace = 1s  // the time that each step takes
 const max_queued_steps = 100
 
 // A courier who is standing still has no steps left.
-type Plan = steps(List<Step>) | head_for(Spot)
+type Course = steps(List<Step>) | head_for(Spot)
 
 pub type Courier {
   pub readonly spot: Spot,
   pub readonly coins: Int = 0,
-  plan: Plan,
+  course: Course,
   next_step_at: MonotonicTime,
 }
   claim is_street(@spot)
   claim every method except [walk] { stays_put(old self, self) }
   claim every method except [earn] { @coins == old @coins }
-  claim every method except [queue, head_for, stop, walk] { has_same_plan(old self, self) }
+  claim every method except [queue, head_for, stop, walk] { has_same_course(old self, self) }
 
-pub spec fn has_same_plan(before: Courier, after: Courier) -> Bool { after.plan == before.plan }
+pub spec fn has_same_course(before: Courier, after: Courier) -> Bool {
+  after.course == before.course
+}
 
 pub type Progress =
   | stepped(Step)     // a step that the player typed
@@ -33,14 +35,14 @@ pub type Progress =
 pub type Refusal = too_many_steps | not_a_street | already_there | no_way
 
 pub fn new(start: Address, now: MonotonicTime) -> Courier {
-  Courier { spot: start.door(), plan: :steps([]), next_step_at: now }
+  Courier { spot: start.door(), course: :steps([]), next_step_at: now }
 }
 
-pub fn Courier.is_still(self) -> Bool { @plan is :steps([]) }
+pub fn Courier.is_still(self) -> Bool { @course is :steps([]) }
 
 // The steps that the player has typed, and that are waiting their turn.
 pub spec fn Courier.typed_steps(self) -> [Step] {
-  if @plan is :steps(steps) { steps } else { [] }
+  if @course is :steps(steps) { steps } else { [] }
 }
 
 // If a typed step was due, it has led where it says. If no street lay there, the courier has
@@ -82,18 +84,18 @@ pub spec fn moves_fairly(
 
 pub fn Courier.earn(edit self, pay: Int) { @coins += pay }
 
-pub fn Courier.stop(edit self) { @plan = :steps([]) }
+pub fn Courier.stop(edit self) { @course = :steps([]) }
 
 // Adds to the steps that the player has typed, and gives up any route.
 pub fn Courier.queue(edit self, step: Step) fails Refusal {
   claim fails == ((old self).typed_steps().size >= 100)
   claim if fails { self == old self } else { @typed_steps() == (old self).typed_steps() + [step] }
 
-  if edit @plan is :steps(steps) {
+  if edit @course is :steps(steps) {
     if steps.size >= max_queued_steps { fail :too_many_steps }
     steps.push(step)
   } else {
-    @plan = :steps([step])
+    @course = :steps([step])
   }
 }
 
@@ -102,7 +104,7 @@ pub fn Courier.head_for(edit self, paper: Sheet, goal: Spot) -> Size fails Refus
   if not is_street(goal) { fail :not_a_street }
   if goal == @spot { fail :already_there }
   route = routes.find(paper, @spot, goal) else fail :no_way
-  @plan = :head_for(goal)
+  @course = :head_for(goal)
   route.size
 }
 
@@ -113,7 +115,7 @@ pub fn Courier.walk(edit self, paper: Sheet, now: MonotonicTime) -> Progress? {
   claim follows_typed_step(old self, self, paper, now)
 
   if now < @next_step_at { return none }
-  step = match @plan {
+  step = match @course {
     :steps(steps) => try steps.first()
 
     // The route is found again for each step, since the sheet may have changed since the last.
@@ -129,12 +131,12 @@ pub fn Courier.walk(edit self, paper: Sheet, now: MonotonicTime) -> Progress? {
   }
 
   @next_step_at = now + pace
-  if edit @plan is :steps(steps) {
+  if edit @course is :steps(steps) {
     _ = steps.remove(0)
     return :stepped(step)
   }
 
-  if @plan != :head_for(@spot) { return :on_the_way(step) }
+  if @course != :head_for(@spot) { return :on_the_way(step) }
   @stop()
   :arrived(step)
 }

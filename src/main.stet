@@ -6,8 +6,8 @@ import cli
 import net
 import tasks
 import server/listener
+import ./connections
 import ./lobby { Shared }
-import ./talk
 import ./town
 
 // The town is only made along with its lobby, so nothing in a game can swap it for a new one.
@@ -25,10 +25,10 @@ fn main() {
     has_listened = listener.serve(
       address.host,
       address.port,
-      talk.options,
+      connections.options,
       port => Console.line("listening on {address.line_with_port(port)}"),
-      connection => talk.handle_connection(edit connection),
-      talk.send_goodbye,
+      connection => connections.handle_connection(edit connection),
+      connections.send_goodbye,
       background: () => { _ = tasks.all(lobby.keep_time, lobby.answer_plans) },
     )
     if not has_listened { tasks.quit(1) }

@@ -95,7 +95,7 @@ pub fn Sheet.is_creased(self, line: Line) -> Bool {
 
 // A half turn of everything on one side of a line across the table. The line is just before the
 // offset `at`, and a square on level n lands on level `level_sum - n`.
-data Turn { is_along_x: Bool, at: Int, moves_low_side: Bool, level_sum: Int }
+data Flip { is_along_x: Bool, at: Int, moves_low_side: Bool, level_sum: Int }
 
 fn Offset.mirrored(self, line_at: Int) -> Offset {
   Offset { at: 2 * line_at - 1 - @at, is_reversed: not @is_reversed }
@@ -105,12 +105,12 @@ fn Place.offset(self, is_along_x: Bool) -> Offset {
   if is_along_x { @x } else { @y }
 }
 
-fn Place.turned(self, turn: Turn) -> Place {
-  if (@offset(turn.is_along_x).at < turn.at) != turn.moves_low_side { return self }
+fn Place.flipped(self, flip: Flip) -> Place {
+  if (@offset(flip.is_along_x).at < flip.at) != flip.moves_low_side { return self }
   Place {
-    x: if turn.is_along_x { @x.mirrored(turn.at) } else { @x },
-    y: if turn.is_along_x { @y } else { @y.mirrored(turn.at) },
-    level: turn.level_sum - @level,
+    x: if flip.is_along_x { @x.mirrored(flip.at) } else { @x },
+    y: if flip.is_along_x { @y } else { @y.mirrored(flip.at) },
+    level: flip.level_sum - @level,
   }
 }
 
@@ -207,9 +207,9 @@ pub fn Sheet.folded(self, line: Line, way: Way) -> Sheet? {
   if low_count == 0 or low_count == square_count { return none }
 
   level_sum = if way is :over { 2 * @top + 1 } else { 2 * @bottom - 1 }
-  turn = Turn { is_along_x, at, moves_low_side: 2 * low_count <= square_count, level_sum }
+  flip = Flip { is_along_x, at, moves_low_side: 2 * low_count <= square_count, level_sum }
   Sheet {
-    places: @places.map(place => place.turned(turn)),
+    places: @places.map(place => place.flipped(flip)),
     bottom: min(@bottom, level_sum - @top),
     top: max(@top, level_sum - @bottom),
   }

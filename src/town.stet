@@ -46,7 +46,7 @@ pub type Town {
   // Only a courier's own orders, and following them, change where they're going.
   claim every method except [queue_step, head_for, stop, walk] {
     every name, was in old @couriers {
-      if @couriers.get(name) is some(now) { couriers.has_same_plan(was, now) }
+      if @couriers.get(name) is some(now) { couriers.has_same_course(was, now) }
     }
   }
 

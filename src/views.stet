@@ -180,9 +180,10 @@ pub fn preview(game: Town, viewer: Str, paper: Sheet) -> Text {
     "After that fold, these would be buried: {if buried.is_empty() { "none" } else { names }}."
   )
   if game.parcel_of(viewer) is some(parcel) {
-    now = words.distance(routes.find(game.folds.paper, scene.here(), parcel.to.door())?.size)
-    then = words.distance(routes.find(paper, scene.here(), parcel.to.door())?.size)
-    lines.push("To the {parcel.to}: {now} now, and {then} after that fold.")
+    distance_now =
+      words.distance(routes.find(game.folds.paper, scene.here(), parcel.to.door())?.size)
+    distance_after = words.distance(routes.find(paper, scene.here(), parcel.to.door())?.size)
+    lines.push("To the {parcel.to}: {distance_now} now, and {distance_after} after that fold.")
   }
 
   lines.join("\n")
@@ -191,8 +192,11 @@ pub fn preview(game: Town, viewer: Str, paper: Sheet) -> Text {
 // The answer to a courier who asked for a plan to get to `goal`.
 pub fn plan(game: Town, viewer: Str, goal: Spot, advice: Advice) -> Text {
   place = streets.address_at(goal).map(address => "the {address}") else words.place(goal)
-  now = words.distance(routes.find(game.folds.paper, game.spot_of(viewer), goal)?.size)
-  var lines: List<Text> = ["To {place}: {now} now.", "Fastest, {words.itinerary(advice.fastest)}."]
+  distance_now = words.distance(routes.find(game.folds.paper, game.spot_of(viewer), goal)?.size)
+  var lines: List<Text> = [
+    "To {place}: {distance_now} now.",
+    "Fastest, {words.itinerary(advice.fastest)}.",
+  ]
   if not advice.harmed.is_empty() {
     lines.push("It would bury where others are bound: {words.doors(advice.harmed)}.")
     lines.push(
