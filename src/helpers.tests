@@ -1,4 +1,5 @@
-// Short ways for tests to name squares and folded sheets.
+// Short ways for tests to name squares, folded sheets, times and folds.
+import ./commands { Fold }
 import ./grid { Line, Spot, Square }
 import ./sheet { Sheet }
 
@@ -24,3 +25,6 @@ pub fn folded_by(folds: Str) -> Sheet {
 
 // The time that long after a test's clock began.
 pub fn after(elapsed: Duration) -> MonotonicTime { MonotonicTime.distant_past() + elapsed }
+
+// What a player types after `fold` or `try` to mean that fold, as in "H|I away".
+pub fn typed(fold: Fold) -> Text { "{fold.line}{if fold.is_away { " away" } else { "" }}" }
