@@ -5,6 +5,7 @@ import tasks
 import server/listener
 import ./commands
 import ./lobby { Shared }
+import ./outboxes
 
 const max_line_size = 256
 const max_ignored_size = 4096  // A player who sends a longer line than this is disconnected.
@@ -34,7 +35,7 @@ pub fn handle_connection(edit connection: listener.Connection) {
   connection.idle_timeout = player_idle_timeout
   var patience_ends = MonotonicTime.distant_past()
   loop {
-    outbox = shared_state.change(Shared, (state, _) => state.take_outbox(name))
+    outbox = shared_state.change(Shared, (state, _) => state.outboxes.collect(name))
     connection.send(outbox.text)
     if outbox.is_last { return }
 
@@ -45,12 +46,15 @@ pub fn handle_connection(edit connection: listener.Connection) {
     connection.mark_idle()
     if time_to_hold(name, patience_ends) is some(time) {
       if listener.is_draining() { fail listener.EndReason.draining }
-      _ = connection.wait_for(lobby.output_for(name), time, () => has_output(name))
+      _ = connection.wait_for(outboxes.output_for(name), time, () => has_output(name))
       continue
     }
 
-    line = connection.read_line_or(max_ignored_size, lobby.output_for(name), () => has_output(name))
-      else continue
+    line = connection.read_line_or(
+      max_ignored_size,
+      outboxes.output_for(name),
+      () => has_output(name),
+    ) else continue
     if unanswered_plans(name) == 0 { patience_ends = Clock.monotonic() + plan_patience }
     if line.size > max_line_size {
       ignore_line(name)
@@ -60,7 +64,9 @@ pub fn handle_connection(edit connection: listener.Connection) {
   }
 }
 
-fn has_output(name: Str) -> Bool { shared_state.read(Shared, state => state.has_output(name)) }
+fn has_output(name: Str) -> Bool {
+  shared_state.read(Shared, state => state.outboxes.has_output(name))
+}
 
 fn unanswered_plans(name: Str) -> Size {
   shared_state.read(Shared, state => state.plan_requests.count_from(name))
@@ -100,13 +106,13 @@ fn sign_in(edit connection: listener.Connection) -> Player {
 fn handle_line(name: Str, line: [u8]) {
   shared_state.change(Shared, (state, tx) => match commands.parse(line) {
     some(command) => state.obey(edit tx, name, command, Clock.monotonic())
-    none => state.tell(edit tx, name, "That isn't a command. Type help to see them.")
+    none => state.outboxes.tell(edit tx, name, "That isn't a command. Type help to see them.")
   })
 }
 
 fn ignore_line(name: Str) {
   reply = "That line is too long, so it was ignored. The limit is {max_line_size} bytes."
-  shared_state.change(Shared, (state, tx) => state.tell(edit tx, name, reply))
+  shared_state.change(Shared, (state, tx) => state.outboxes.tell(edit tx, name, reply))
 }
 
 // The listener calls this whenever a connection ends, unless handle_connection returned normally.

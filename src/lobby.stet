@@ -1,14 +1,14 @@
-// The state that all connections share. Each player has an outbox, and only that player's own task
-// writes it to the socket, so replies and news stay in order and a slow client delays nobody else.
+// The state that all connections share: the town, and what its players are owed or allowed.
 import cores
 import rate_limit { Bucket, BucketLimit }
-import shared_state { SharedState, Table, Tx, Visitor }
+import shared_state { SharedState, Tx, Visitor }
 import tasks
 import ./commands { Command }
 import ./creases
 import ./hush { Hush }
+import ./outboxes { Outboxes }
 import ./plans { Advice, Question }
-import ./play { Message }
+import ./play
 import ./remarks { Allowances }
 import ./requests { Requests }
 import ./town { Town }
@@ -16,9 +16,7 @@ import ./turns
 import ./views
 import ./words
 
-const max_outbox_size = 64 << 10  // A client that falls further behind than this is disconnected.
 const tick = 100ms
-const output_added = tasks.Notify.new()
 const plan_requested = tasks.Notify.new()
 
 // How often arrivals and departures are announced. A whole town can arrive at once. A server's
@@ -26,16 +24,13 @@ const plan_requested = tasks.Notify.new()
 // from the distant past, and is full again after each of the 64 takes that bring it up to date.
 const gossip_limit = BucketLimit { n: 2, per: 1s, burst: 256 }
 
-// What a player has yet to be sent. If `is_last` is set, the connection ends after that.
-pub data Outbox { text: Text = "", is_last: Bool = false }
-
 pub shared port Shared = SharedState<Lobby>
 
 // The town is frozen so that emptying an outbox, which is most changes, doesn't copy it. The
 // changes that do copy it are bounded by the number of connections.
 pub type Lobby {
   game: Frozen<Town>,
-  outboxes: Table<Text, Outbox> = Table(),
+  pub outboxes: Outboxes = outboxes.new(),
   pub readonly plan_requests: Requests = requests.new(),
   gossip_allowance: Bucket = Bucket.full(gossip_limit, MonotonicTime.distant_past()),
   talk_allowances: Allowances = remarks.new(),
@@ -55,28 +50,6 @@ pub fn new(seed: Int) -> SharedState<Lobby> {
   shared_state.new(Lobby { game: Frozen.of(town.new(seed)) }, Lobby.visit_tables)
 }
 
-// This is woken when something is added to the player's outbox.
-pub fn output_for(name: Str) -> tasks.Notify { output_added.derive_from_text(name) }
-
-pub fn Lobby.has_output(self, name: Str) -> Bool { @outboxes.at(name).text != "" }
-
-pub fn Lobby.take_outbox(edit self, name: Str) -> Outbox {
-  replace(edit @outboxes.at_to_edit(name), Outbox {})
-}
-
-pub fn Lobby.tell(edit self, edit tx: Tx, name: Str, message: Str) {
-  edit outbox = @outboxes.at_to_edit(name)
-  if outbox.is_last { return }
-  outbox.is_last = outbox.text.size + message.size > max_outbox_size
-  outbox.text.add(if outbox.is_last { "You fell too far behind. Goodbye." } else { message })
-  outbox.text.push('\n')
-  tx.wake_all(output_for(name))
-}
-
-fn Lobby.announce(edit self, edit tx: Tx, news: Str) {
-  for name in @outboxes.keys() { @tell(edit tx, name, "* {news}") }
-}
-
 fn Lobby.has_room_for(self, lines: [Text]) -> Bool { @hush.has_room(@game.folds, lines.size) }
 
 // Every remark, arrival and departure goes out through this.
@@ -84,7 +57,7 @@ fn Lobby.chatter(edit self, edit tx: Tx, lines: [Text]) {
   proved require @has_room_for(lines)
 
   @hush.count(@game.folds, lines.size)
-  for line in lines { @announce(edit tx, line) }
+  @outboxes.send_all(edit tx, lines.map(line => :news(line)))
 }
 
 // The game's rules set the pace of its own news, but anyone can come and go as fast as they like.
@@ -102,19 +75,13 @@ fn Lobby.say(edit self, edit tx: Tx, name: Str, typed: Str, now: MonotonicTime) 
   claim identical(@game, old @game) and identical(@plan_requests, old @plan_requests)
 
   lines = remarks.lines(name, typed)
-  if lines.is_empty() { return @tell(edit tx, name, "Say what? As in: say hello.") }
-  match @talk_allowances.spend(name, lines.size, now, has_room: @has_room_for(lines)) {
-    some(refusal) => @tell(edit tx, name, words.talking_refusal(refusal))
-    none => @chatter(edit tx, lines)
+  if lines.is_empty() {
+    return @outboxes.tell(edit tx, name, "Say what? As in: say hello.")
   }
-}
 
-fn Lobby.send_all(edit self, edit tx: Tx, messages: [Message]) {
-  for message in messages {
-    match message {
-      :reply(name, text) => @tell(edit tx, name, text)
-      :news(text) => @announce(edit tx, text)
-    }
+  match @talk_allowances.spend(name, lines.size, now, has_room: @has_room_for(lines)) {
+    some(refusal) => @outboxes.tell(edit tx, name, words.talking_refusal(refusal))
+    none => @chatter(edit tx, lines)
   }
 }
 
@@ -129,10 +96,10 @@ pub fn Lobby.join(edit self, edit tx: Tx, name: Str, now: MonotonicTime) -> Bool
   @advance(edit tx, now)  // so that the newcomer is shown the town as it is
   if @outboxes.has(name) { return false }
   @gossip(edit tx, "{name} comes to town.", now)
-  @outboxes.put(name, Outbox {})
+  @outboxes.add(name)
   @talk_allowances.add(name, now)
   messages = @game.edit_value(game => play.join(edit game, name, now))
-  @send_all(edit tx, messages)
+  @outboxes.send_all(edit tx, messages)
   true
 }
 
@@ -146,7 +113,7 @@ pub fn Lobby.leave(edit self, edit tx: Tx, name: Str, now: MonotonicTime) {
   @plan_requests.remove_all(name)
   @talk_allowances.remove(name)
   @gossip(edit tx, "{name} leaves town.", now)
-  @send_all(edit tx, messages)
+  @outboxes.send_all(edit tx, messages)
 }
 
 pub fn Lobby.obey(edit self, edit tx: Tx, name: Str, command: Command, now: MonotonicTime) {
@@ -159,8 +126,8 @@ pub fn Lobby.obey(edit self, edit tx: Tx, name: Str, command: Command, now: Mono
   claim town.respects_turn(play.caught_up(old @game, now), @game, name, now)
 
   messages = @game.edit_value(game => play.obey(edit game, name, command, now))
-  @send_all(edit tx, messages)
-  if command is :quit { @outboxes.at_to_edit(name).is_last = true }
+  @outboxes.send_all(edit tx, messages)
+  if command is :quit { @outboxes.close(name) }
   if command is :say(typed) { @say(edit tx, name, typed, now) }
   if command is :plan(target) {
     @plan_requests.add(name, target)
@@ -172,7 +139,7 @@ pub fn Lobby.obey(edit self, edit tx: Tx, name: Str, command: Command, now: Mono
 fn Lobby.answer(edit self, edit tx: Tx, name: Str, text: Str) {
   if @plan_requests.count_from(name) == 0 { return }
   @plan_requests.remove_oldest(name)
-  @tell(edit tx, name, text)
+  @outboxes.tell(edit tx, name, text)
 }
 
 // What the player's oldest request asks of the town as it is now. Returns none if they have no
@@ -214,7 +181,7 @@ fn Lobby.advance(edit self, edit tx: Tx, now: MonotonicTime) {
   claim turns.only_time_passes((old @game).turns, @game.turns, now)
 
   messages = @game.edit_value(game => play.advance(edit game, now))
-  @send_all(edit tx, messages)
+  @outboxes.send_all(edit tx, messages)
 }
 
 // Keeps the town moving between commands, until it's canceled.
@@ -260,13 +227,4 @@ fn answer_plan(name: Str) {
     state.advance(edit tx, now)
     state.give_advice(edit tx, name, question, advice, now)
   })
-}
-
-test "an outbox that isn't emptied stops growing, and ends its connection" {
-  var state = Lobby { game: Frozen.of(town.new(1)) }, tx = Tx.for_test()
-  expect state.join(edit tx, "ann", MonotonicTime.distant_past())
-  for _ in 0..200 { state.announce(edit tx, "x".repeat(1000)) }
-  outbox = state.take_outbox("ann")
-  expect outbox.is_last and outbox.text.ends_with("x\nYou fell too far behind. Goodbye.\n")
-  expect outbox.text.size < max_outbox_size + 100
 }

@@ -23,7 +23,7 @@ fn Crowd.leave(edit self, name: Str) { @state.leave(edit @tx, name, @now()) }
 fn Crowd.tick(edit self) { @state.advance(edit @tx, @now()) }
 
 // Returns all that the player hasn't read yet.
-fn Crowd.read_text(edit self, name: Str) -> Text { @state.take_outbox(name).text }
+fn Crowd.read_text(edit self, name: Str) -> Text { @state.outboxes.collect(name).text }
 
 // Someone who isn't in town comes there first.
 fn Crowd.obey(edit self, name: Str, command: Command) {
@@ -73,7 +73,7 @@ test "a whole town's arrival is announced, and after that two comings or goings 
 
   // Those who go unannounced are still let in and out.
   crowd.join("p3")
-  expect not crowd.state.has_output("ann")
+  expect not crowd.state.outboxes.has_output("ann")
   expect crowd.read_text("p3").starts_with("Welcome, p3.")
 }
 
@@ -91,7 +91,7 @@ test "a minute of the longest remarks, under ever new names, fits in a listener'
   }
 
   for name in residents { crowd.types(name, longest) }
-  outbox = crowd.state.take_outbox("ann")
+  outbox = crowd.state.outboxes.collect("ann")
   expect not outbox.is_last and outbox.text.count(" says: ") == 40 + 2 * 60
 }
 
@@ -125,7 +125,7 @@ test "at any point in a game, talking changes the town no more than a tick does"
   for action in actions {
     talking.act(action)
     silent.act(action)
-    for name in talking.state.outboxes.keys() { talking.types(name, "say {text}") }
+    for name in talking.state.game.couriers.keys() { talking.types(name, "say {text}") }
     silent.tick()
     (game, expected) = (talking.state.game, silent.state.game)
     expect game.couriers == expected.couriers and game.mail.parcels == expected.mail.parcels
@@ -310,14 +310,6 @@ test "when a player leaves in their turn, the next begins without waiting for a 
   expect crowd.read_text("cy") == "* bob leaves town.\nIt's your turn to fold, for 10 seconds.\n"
 }
 
-test "a player can fall 64 KB behind, and no further" {
-  var crowd = Crowd()
-  for _ in 0..63 { crowd.state.tell(edit crowd.tx, "ann", "x".repeat(1023)) }
-  (size, is_cut_off) = each((1024, false), (1025, true))
-  crowd.state.tell(edit crowd.tx, "ann", "x".repeat(size))
-  expect crowd.state.take_outbox("ann").is_last == is_cut_off
-}
-
 test "the longest lists of a full town fit in an outbox together" {
   var crowd = Crowd()
   names = List.filled_by(255, i => "courier{i.zero_pad(9)}")
@@ -329,7 +321,7 @@ test "the longest lists of a full town fit in an outbox together" {
   crowd.types("ann", "who")
   for name in names { crowd.types(name, "drop") }
   crowd.types("ann", "jobs")
-  outbox = crowd.state.take_outbox("ann")
+  outbox = crowd.state.outboxes.collect("ann")
   expect not outbox.is_last
   expect outbox.text.count("bound for") == 255 and outbox.text.count("  parcel ") == 267
 }

@@ -4,6 +4,7 @@ import ./couriers
 import ./creases
 import ./grid { Spot }
 import ./help
+import ./outboxes { Message }
 import ./outlook { Outlook }
 import ./plans { Errand, Question }
 import ./post
@@ -13,8 +14,6 @@ import ./town { Town }
 import ./turns
 import ./views
 import ./words
-
-pub type Message = reply(name: Text, text: Text) | news(Text)
 
 pub fn join(edit game: Town, name: Str, now: MonotonicTime) -> List<Message> {
   proved require game.folds.is_up_to_date(now)
