@@ -1,15 +1,14 @@
 // The state that all connections share: the town, and what its players are owed or allowed.
 import cores
-import rate_limit { Bucket, BucketLimit }
 import shared_state { SharedState, Tx, Visitor }
 import tasks
+import ./chatter { Rations }
 import ./commands { Command }
 import ./creases
-import ./hush { Hush }
 import ./outboxes { Outboxes }
 import ./plans { Advice, Question }
 import ./play
-import ./remarks { Allowances }
+import ./remarks
 import ./requests { Requests }
 import ./town { Town }
 import ./turns
@@ -19,11 +18,6 @@ import ./words
 const tick = 100ms
 const plan_requested = tasks.Notify.new()
 
-// How often arrivals and departures are announced. A whole town can arrive at once. A server's
-// first 64 don't count, so a fresh one announces up to 320 at once. That's because the bucket dates
-// from the distant past, and is full again after each of the 64 takes that bring it up to date.
-const gossip_limit = BucketLimit { n: 2, per: 1s, burst: 256 }
-
 pub shared port Shared = SharedState<Lobby>
 
 // The town is frozen so that emptying an outbox, which is most changes, doesn't copy it. The
@@ -32,9 +26,7 @@ pub type Lobby {
   game: Frozen<Town>,
   pub outboxes: Outboxes = outboxes.new(),
   pub readonly plan_requests: Requests = requests.new(),
-  gossip_allowance: Bucket = Bucket.full(gossip_limit, MonotonicTime.distant_past()),
-  talk_allowances: Allowances = remarks.new(),
-  hush: Hush = hush.new(),
+  rations: Rations = chatter.new(),
 }
   // A player who leaves or is sent something doesn't reach the folds.
   claim every method except [obey, advance, join] { @game.folds == (old @game).folds }
@@ -43,30 +35,11 @@ pub type Lobby {
 fn Lobby.visit_tables(edit self, edit visitor: Visitor) {
   @outboxes.visit(edit visitor)
   @plan_requests.visit(edit visitor)
-  @talk_allowances.visit(edit visitor)
+  @rations.visit(edit visitor)
 }
 
 pub fn new(seed: Int) -> SharedState<Lobby> {
   shared_state.new(Lobby { game: Frozen.of(town.new(seed)) }, Lobby.visit_tables)
-}
-
-fn Lobby.has_room_for(self, lines: [Text]) -> Bool { @hush.has_room(@game.folds, lines.size) }
-
-// Every remark, arrival and departure goes out through this.
-fn Lobby.chatter(edit self, edit tx: Tx, lines: [Text]) {
-  proved require @has_room_for(lines)
-
-  @hush.count(@game.folds, lines.size)
-  @outboxes.send_all(edit tx, lines.map(line => :news(line)))
-}
-
-// The game's rules set the pace of its own news, but anyone can come and go as fast as they like.
-// So news of that is dropped before it can crowd out a warning.
-fn Lobby.gossip(edit self, edit tx: Tx, news: Str, now: MonotonicTime) {
-  lines: List<Text> = [news]
-  if @has_room_for(lines) and @gossip_allowance.try_take(gossip_limit, now) is :allowed {
-    @chatter(edit tx, lines)
-  }
 }
 
 // A remark goes into every outbox in one change, so its lines arrive together, and all who hear
@@ -79,10 +52,15 @@ fn Lobby.say(edit self, edit tx: Tx, name: Str, typed: Str, now: MonotonicTime) 
     return @outboxes.tell(edit tx, name, "Say what? As in: say hello.")
   }
 
-  match @talk_allowances.spend(name, lines.size, now, has_room: @has_room_for(lines)) {
-    some(refusal) => @outboxes.tell(edit tx, name, words.talking_refusal(refusal))
-    none => @chatter(edit tx, lines)
+  news = @rations.remark(name, lines, @game.folds, now) catch refusal {
+    return @outboxes.tell(edit tx, name, words.talking_refusal(refusal))
   }
+
+  @outboxes.send_all(edit tx, news)
+}
+
+fn Lobby.gossip(edit self, edit tx: Tx, news: Str, now: MonotonicTime) {
+  @outboxes.send_all(edit tx, @rations.gossip(news, @game.folds, now))
 }
 
 // Returns false if the name is taken.
@@ -97,7 +75,7 @@ pub fn Lobby.join(edit self, edit tx: Tx, name: Str, now: MonotonicTime) -> Bool
   if @outboxes.has(name) { return false }
   @gossip(edit tx, "{name} comes to town.", now)
   @outboxes.add(name)
-  @talk_allowances.add(name, now)
+  @rations.add(name, now)
   messages = @game.edit_value(game => play.join(edit game, name, now))
   @outboxes.send_all(edit tx, messages)
   true
@@ -111,7 +89,7 @@ pub fn Lobby.leave(edit self, edit tx: Tx, name: Str, now: MonotonicTime) {
   messages = @game.edit_value(game => play.leave(edit game, name, now))
   @outboxes.remove(name)
   @plan_requests.remove_all(name)
-  @talk_allowances.remove(name)
+  @rations.remove(name)
   @gossip(edit tx, "{name} leaves town.", now)
   @outboxes.send_all(edit tx, messages)
 }

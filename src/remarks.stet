@@ -1,16 +1,5 @@
-// What players may say to the town, and how often.
-import rate_limit { Bucket, BucketLimit }
-import shared_state { Table, Visitor }
+// Turns what a player says into lines of news that are safe to show, and that fit the screen.
 import unicode
-
-// These count lines. A minute of the longest at this pace fits in an outbox, with the other news.
-const town_limit = BucketLimit { n: 2, per: 1s, burst: 40 }
-const speaker_limit = BucketLimit { n: 1, per: 1s, burst: 10 }
-
-// Anyone can get a fresh allowance by taking a new name, so the last of the town's lines are kept
-// for players who have been here, and quiet, for a while.
-const kept_for_the_quiet = 10
-const quiet_time = 10s
 
 const news_width = 80 - "* ".size  // A line of news is sent with that mark before it.
 
@@ -70,56 +59,6 @@ fn columns(char: Char) -> Int {
     '\u{3248}'..='\u{324f}' => 2
     else => unicode.char_width(char)
   }
-}
-
-pub type Refusal = too_fast | town_is_noisy | sheet_is_moving
-
-// `quiet_since` is when they came to town, or last tried to make a remark.
-type Speaker { bucket: Bucket, quiet_since: MonotonicTime }
-
-// How much more can be said before it's a flood. The town's bucket is made at the first remark,
-// because one that dates from the distant past gives out more than its burst.
-pub type Allowances { town: Bucket? = none, speakers: Table<Text, Speaker> = Table() }
-
-pub fn new() -> Allowances { Allowances {} }
-
-pub fn Allowances.visit(edit self, edit visitor: Visitor) { @speakers.visit(edit visitor) }
-
-pub fn Allowances.add(edit self, name: Str, now: MonotonicTime) {
-  @speakers.put(name, Speaker { bucket: Bucket.full(speaker_limit, now), quiet_since: now })
-}
-
-pub fn Allowances.remove(edit self, name: Str) { @speakers.remove(name) }
-
-// Counts each line of a remark, or else counts none and returns why it can't be made. `has_room` is
-// whether it fits under the sheet's warnings. One that's refused only for that costs nothing, not
-// even its speaker's quiet.
-pub fn Allowances.spend(
-  edit self,
-  name: Str,
-  line_count: Size,
-  now: MonotonicTime,
-  has_room: Bool,
-) -> Refusal? {
-  claim has_room or result is not none
-
-  edit speaker = @speakers.at_to_edit(name)
-  var town = @town else Bucket.full(town_limit, now)
-  out_of_reach = if now - speaker.quiet_since >= quiet_time { 0 } else { kept_for_the_quiet }
-  is_noisy = town.remaining(town_limit, now) - out_of_reach < line_count
-  is_too_fast = speaker.bucket.remaining(speaker_limit, now) < line_count
-  if not (is_noisy or is_too_fast or has_room) { return :sheet_is_moving }
-
-  speaker.quiet_since = now
-  if is_noisy { return :town_is_noisy }
-  if is_too_fast { return :too_fast }
-  for _ in 0..line_count {
-    _ = speaker.bucket.try_take(speaker_limit, now)
-    _ = town.try_take(town_limit, now)
-  }
-
-  @town = town
-  none
 }
 
 expect tidy("  Café at H|I,  5\to'clock \t\u{a0}") == "Café at H|I,  5 o'clock"

@@ -1,10 +1,10 @@
 // The sentences that tell a player what has happened.
+import ./chatter
 import ./couriers { Progress }
 import ./creases { Change }
 import ./grid { Spot }
 import ./plans { Itinerary }
 import ./post { Parcel }
-import ./remarks
 import ./routes
 import ./sheet { Sheet }
 import ./streets { Address }
@@ -35,7 +35,7 @@ pub fn progress(made: Progress, paper: Sheet, spot: Spot) -> Text? {
   }
 }
 
-pub table talking_refusal(refusal: remarks.Refusal) -> Str {
+pub table talking_refusal(refusal: chatter.Refusal) -> Str {
   :too_fast        => "You're talking too fast, so nobody heard that. Wait a second, and try again."
   :town_is_noisy   => "The town is too noisy, so nobody heard that. Wait ten seconds, and try again."
   :sheet_is_moving => "The sheet is about to move, so nobody heard that. Try again once it has."
