@@ -1,31 +1,24 @@
 // The state that all connections share: the town, and what its players are owed or allowed.
-import cores
 import shared_state { SharedState, Tx, Visitor }
-import tasks
 import ./chatter { Rations }
 import ./commands { Command }
 import ./creases
 import ./outboxes { Outboxes }
-import ./plans { Advice, Question }
 import ./play
 import ./remarks
 import ./requests { Requests }
 import ./town { Town }
 import ./turns
-import ./views
 import ./words
-
-const tick = 100ms
-const plan_requested = tasks.Notify.new()
 
 pub shared port Shared = SharedState<Lobby>
 
 // The town is frozen so that emptying an outbox, which is most changes, doesn't copy it. The
 // changes that do copy it are bounded by the number of connections.
 pub type Lobby {
-  game: Frozen<Town>,
+  pub readonly game: Frozen<Town>,
   pub outboxes: Outboxes = outboxes.new(),
-  pub readonly plan_requests: Requests = requests.new(),
+  pub plan_requests: Requests = requests.new(),
   rations: Rations = chatter.new(),
 }
   // A player who leaves or is sent something doesn't reach the folds.
@@ -107,51 +100,10 @@ pub fn Lobby.obey(edit self, edit tx: Tx, name: Str, command: Command, now: Mono
   @outboxes.send_all(edit tx, messages)
   if command is :quit { @outboxes.close(name) }
   if command is :say(typed) { @say(edit tx, name, typed, now) }
-  if command is :plan(target) {
-    @plan_requests.add(name, target)
-    tx.wake_all(plan_requested)
-  }
+  if command is :plan(target) { @plan_requests.add(edit tx, name, target) }
 }
 
-// Answers the player's oldest request for a plan, unless they have left town.
-fn Lobby.answer(edit self, edit tx: Tx, name: Str, text: Str) {
-  if @plan_requests.count_from(name) == 0 { return }
-  @plan_requests.remove_oldest(name)
-  @outboxes.tell(edit tx, name, text)
-}
-
-// What the player's oldest request asks of the town as it is now. Returns none if they have no
-// request, or if it has been refused here.
-fn Lobby.question_from(edit self, edit tx: Tx, name: Str, now: MonotonicTime) -> Question? {
-  proved require @game.folds.is_up_to_date(now)
-
-  match play.inquire(@game, name, try @plan_requests.oldest_from(name), now) {
-    :question(question) => question
-    :refused(reason) => {
-      @answer(edit tx, name, reason)
-      none
-    }
-  }
-}
-
-// Advice that has gone out of date isn't given, and its request waits for another search.
-fn Lobby.give_advice(
-  edit self,
-  edit tx: Tx,
-  name: Str,
-  asked: Question,
-  advice: Advice,
-  now: MonotonicTime,
-) {
-  proved require @game.folds.is_up_to_date(now)
-
-  current = @question_from(edit tx, name, now) else return
-  if advice.still_holds(asked, current) {
-    @answer(edit tx, name, views.plan(@game, name, current.errand.to, advice))
-  }
-}
-
-fn Lobby.advance(edit self, edit tx: Tx, now: MonotonicTime) {
+pub fn Lobby.advance(edit self, edit tx: Tx, now: MonotonicTime) {
   claim @game.folds.is_up_to_date(now) and @game.folds.paper == (old @game).folds.forecast(now)
   claim creases.keeps_forecast((old @game).folds, @game.folds, now)
   claim @game.has_nothing_due() and town.all_move_fairly(old @game, @game, now)
@@ -160,49 +112,4 @@ fn Lobby.advance(edit self, edit tx: Tx, now: MonotonicTime) {
 
   messages = @game.edit_value(game => play.advance(edit game, now))
   @outboxes.send_all(edit tx, messages)
-}
-
-// Keeps the town moving between commands, until it's canceled.
-pub fn keep_time() {
-  while tasks.sleep(tick) is :woke {
-    tasks.isolated(() => shared_state.change(Shared, (state, tx) => {
-      state.advance(edit tx, Clock.monotonic())
-    })) catch why {
-      Log.line("the town couldn't advance: {why}")
-    }
-  }
-}
-
-// Answers requests for plans, until it's canceled. One search runs at a time, on a helper thread,
-// so that this core is free to keep the town moving.
-pub fn answer_plans() {
-  while plan_requested.wait_for_item(next_asker) is :ok(name) {
-    tasks.isolated(() => answer_plan(name)) catch why {
-      Log.line("a plan couldn't be made: {why}")
-      shared_state.change(Shared, (state, tx) => {
-        state.answer(edit tx, name, "That plan couldn't be made.")
-      })
-    }
-
-    _ = tasks.yield_now()  // A refusal takes no search, and so doesn't wait.
-  }
-}
-
-fn next_asker() -> Text? {
-  shared_state.change(Shared, (state, _) => state.plan_requests.rotate())
-}
-
-fn answer_plan(name: Str) {
-  question = shared_state.change(Shared, (state, tx) => {
-    now = Clock.monotonic()
-    state.advance(edit tx, now)
-    state.question_from(edit tx, name, now)
-  }) else return
-
-  advice = cores.compute(() => plans.advise(question)) else return
-  shared_state.change(Shared, (state, tx) => {
-    now = Clock.monotonic()
-    state.advance(edit tx, now)
-    state.give_advice(edit tx, name, question, advice, now)
-  })
 }

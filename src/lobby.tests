@@ -4,26 +4,26 @@ type Name = bob | cy
 type Action = leave(Name) | command(Name, Command) | wait(ms: u8)
 
 // A lobby with a clock.
-type Crowd { state: Lobby, tx: Tx, elapsed: Duration }
+pub data Crowd { state: Lobby, tx: Tx, elapsed: Duration }
 
 // Ann is in town from the start, and has read her welcome.
-fn Crowd.new(elapsed: Duration = 0s) -> Crowd {
+pub fn Crowd.new(elapsed: Duration = 0s) -> Crowd {
   var crowd = Crowd { state: Lobby { game: Frozen.of(town.new(1)) }, tx: Tx.for_test(), elapsed }
   crowd.join("ann")
   _ = crowd.read_text("ann")
   crowd
 }
 
-fn Crowd.now(self) -> MonotonicTime { after(@elapsed) }
+pub fn Crowd.now(self) -> MonotonicTime { after(@elapsed) }
 
-fn Crowd.join(edit self, name: Str) { expect @state.join(edit @tx, name, @now()) }
+pub fn Crowd.join(edit self, name: Str) { expect @state.join(edit @tx, name, @now()) }
 
-fn Crowd.leave(edit self, name: Str) { @state.leave(edit @tx, name, @now()) }
+pub fn Crowd.leave(edit self, name: Str) { @state.leave(edit @tx, name, @now()) }
 
-fn Crowd.tick(edit self) { @state.advance(edit @tx, @now()) }
+pub fn Crowd.tick(edit self) { @state.advance(edit @tx, @now()) }
 
 // Returns all that the player hasn't read yet.
-fn Crowd.read_text(edit self, name: Str) -> Text { @state.outboxes.collect(name).text }
+pub fn Crowd.read_text(edit self, name: Str) -> Text { @state.outboxes.collect(name).text }
 
 // Someone who isn't in town comes there first.
 fn Crowd.obey(edit self, name: Str, command: Command) {
@@ -32,7 +32,7 @@ fn Crowd.obey(edit self, name: Str, command: Command) {
 }
 
 // A test gives its own commands as a player types them.
-fn Crowd.types(edit self, name: Str, line: Str) {
+pub fn Crowd.types(edit self, name: Str, line: Str) {
   @obey(name, commands.parse(line) else panic("not a command"))
 }
 
@@ -324,73 +324,4 @@ test "the longest lists of a full town fit in an outbox together" {
   outbox = crowd.state.outboxes.collect("ann")
   expect not outbox.is_last
   expect outbox.text.count("bound for") == 255 and outbox.text.count("  parcel ") == 267
-}
-
-fn Crowd.begin_search(edit self, name: Str) -> Question {
-  @tick()
-  @state.question_from(edit @tx, name, @now()) else panic("nothing was asked")
-}
-
-// Returns what the player is told of their plan.
-fn Crowd.end_search(edit self, name: Str, question: Question) -> Text {
-  @tick()
-  _ = @read_text(name)
-  @state.give_advice(edit @tx, name, question, plans.advise(question), @now())
-  @read_text(name)
-}
-
-test "players are given plans in rotation, and each their own in order" {
-  var crowd = Crowd(), answers = List<Text>()
-  for place in ["f7", "g7", "g8"] { crowd.types("bob", "plan {place}") }
-  crowd.types("cy", "plan g1")
-  while crowd.state.plan_requests.rotate() is some(name) {
-    question = crowd.begin_search(name)
-    answers.push("{name} {crowd.end_search(name, question)[..5]}")
-  }
-
-  expect answers == ["bob To F7", "cy To G1", "bob To G7", "bob To G8"]
-}
-
-test "a plan that went out of date during its search isn't given, and is searched for again" {
-  var crowd = Crowd()
-  crowd.types("bob", "fold 5")  // It lands at 5s, and holds another fold until 75s.
-  (asked_at, meanwhile) = each<(Duration, (Str, Str)?)>(
-    (4950ms, none),
-    (74_950ms, none),
-    (10s, some(("bob", "fold 2"))),
-    (10s, some(("bob", "unfold"))),
-    (10s, some(("cy", "n"))),
-  )
-  crowd.elapsed = asked_at
-  crowd.types("cy", "plan mill")
-  question = crowd.begin_search("cy")
-  if meanwhile is some((who, line)) { crowd.types(who, line) }
-  crowd.elapsed += 100ms
-  expect crowd.end_search("cy", question) == ""
-
-  again = crowd.begin_search("cy")
-  crowd.elapsed += 100ms
-  expect crowd.end_search("cy", again).starts_with("To the mill:")
-  expect crowd.state.plan_requests.rotate() is none
-}
-
-test "nobody can put off another's plan by taking parcels or joining the queue" {
-  var crowd = Crowd()
-  crowd.types("bob", "fold 5")
-  crowd.types("cy", "plan wharf")
-  question = crowd.begin_search("cy")
-  for line in ["take", "fold 2", "e"] { crowd.types("bob", line) }
-  expect crowd.end_search("cy", question).ends_with("ask again in your turn.\n")
-}
-
-test "a player's plans leave with them, and aren't given to the next to take their name" {
-  var crowd = Crowd()
-  for _ in 0..2 { crowd.types("bob", "plan forge") }
-  question = crowd.begin_search("bob")
-  crowd.leave("bob")
-  crowd.state.give_advice(edit crowd.tx, "bob", question, plans.advise(question), crowd.now())
-  expect crowd.state.plan_requests.rotate() is none
-
-  crowd.types("bob", each("look", "plan school"))
-  expect crowd.end_search("bob", question) == ""
 }

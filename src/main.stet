@@ -8,6 +8,8 @@ import tasks
 import server/listener
 import ./connections
 import ./lobby { Shared }
+import ./planner
+import ./ticks
 import ./town
 
 // The town is only made along with its lobby, so nothing in a game can swap it for a new one.
@@ -29,7 +31,7 @@ fn main() {
       port => Console.line("listening on {address.line_with_port(port)}"),
       connection => connections.handle_connection(edit connection),
       connections.send_goodbye,
-      background: () => { _ = tasks.all(lobby.keep_time, lobby.answer_plans) },
+      background: () => { _ = tasks.all(ticks.keep_time, planner.answer_plans) },
     )
     if not has_listened { tasks.quit(1) }
   }

@@ -1,7 +1,10 @@
 // The plans that players have asked for and not yet been given. Players are served in rotation, so
 // one who asks for many delays each of the others by only one.
-import shared_state { KeyQueue, Table, Visitor }
+import shared_state { KeyQueue, Table, Tx, Visitor }
+import tasks
 import ./commands { Target }
+
+pub const added = tasks.Notify.new()
 
 // A player is in both, with their oldest target first, or else in neither.
 pub type Requests { targets: Table<Text, List<Target>>, askers: KeyQueue<Text> }
@@ -19,9 +22,10 @@ pub fn Requests.count_from(self, name: Str) -> Size { @targets.get(name)?.size e
 
 pub fn Requests.oldest_from(self, name: Str) -> Target? { @targets.get(name)?.first() }
 
-pub fn Requests.add(edit self, name: Str, target: Target) {
+pub fn Requests.add(edit self, edit tx: Tx, name: Str, target: Target) {
   if not @askers.has(name) { @askers.push_back(name) }
   @targets.get_or_insert(name, []).push(target)
+  tx.wake_all(added)
 }
 
 // Returns the player to serve next, who goes to the back.
