@@ -1,4 +1,6 @@
+import ./commands
 import ./helpers { after }
+import ./lobby { Crowd }
 import ./remarks
 
 // Players p0, p1 and so on, who all came to town at the start.
@@ -42,6 +44,62 @@ fn Rations.fill_warning(edit self, elapsed: Duration) -> Folds {
   }
 
   folds
+}
+
+// How many lines Ann gets about so many visits at that time.
+fn Crowd.lines_about_visits(edit self, count: Int, elapsed: Duration) -> Int {
+  @elapsed = elapsed
+  for _ in 0..count {
+    @join("visitor")
+    @leave("visitor")
+  }
+
+  @read_text("ann").count("* visitor ")
+}
+
+// Counts the lines of remarks, arrivals and departures under each warning whose move is still to
+// come, going only by what Ann is told. A warning goes by its line, as in "H|I".
+type Watch { crowd: Crowd, lines_under: Map<Text, Int> = Map() }
+
+type Name = bob | cy
+type Noise = remark(Name, size: u8) | visit | leave(Name)
+
+fn Watch.read_news(edit self) {
+  for news in @crowd.read_text("ann").lines() {
+    if news.contains(" says: ") or news.ends_with(" town.") {
+      for line in @lines_under.keys() { @lines_under[line] += 1 }
+      expect @lines_under.all((_, count) => count <= 12)
+    } else if news.words().first_where(word => word.contains("|")) is some(word) {
+      line = word.trim_suffix(".")
+      if news.ends_with(" in 5 seconds.") or news.contains("is slackening") {
+        @lines_under[line] = 0
+      } else if not news.contains("tugs") {
+        expect @lines_under.swap_remove(line) is not none
+      }
+    }
+  }
+}
+
+fn Watch.make(edit self, noise: Noise) {
+  match noise {
+    :visit => {
+      @crowd.join("visitor")
+      @crowd.leave("visitor")
+    }
+    :leave(who) => if @crowd.state.outboxes.has(who.name) { @crowd.leave(who.name) }
+    :remark(who, size) => {
+      remark = "x".repeat(1 + Int(size))
+      @crowd.types(who.name, "say {remark}")
+      is_hushed = @crowd.read_text(who.name).contains("The sheet is about to move")
+      @read_news()
+      line_count = remarks.lines(who.name, remark).size
+      if is_hushed {
+        expect @lines_under.any((_, count) => count + line_count > 12)
+      }
+    }
+  }
+
+  @read_news()
 }
 
 test "a player can make 10 remarks at once, and then one a second" {
@@ -124,4 +182,102 @@ test "however one player talks, another who speaks once a second is always heard
     expect rations.heard_of(1, "p0", 1s * second) == 1
     _ = rations.heard_of(Int(count), "p1", 1s * second + 3ms * Int(delay))
   }
+}
+
+test "a whole town's arrival is announced, and after that two comings or goings a second" {
+  var crowd = Crowd()
+  for i in 1..256 { crowd.join("p{i}") }
+  expect crowd.read_text("ann").count("comes to town") == 255
+
+  crowd.elapsed = 1s
+  for i in 1..=3 { crowd.leave("p{i}") }
+  expect crowd.read_text("ann") == "* p1 leaves town.\n* p2 leaves town.\n"
+
+  // Those who go unannounced are still let in and out.
+  crowd.join("p3")
+  expect not crowd.state.outboxes.has_output("ann")
+  expect crowd.read_text("p3").starts_with("Welcome, p3.")
+}
+
+test "a minute of the longest remarks, under ever new names, fits in a listener's outbox" {
+  var crowd = Crowd()
+  longest = "say " + each("x".repeat(252), "xx" + "\u{301}".repeat(125))  // Five lines, or one.
+  residents = List.filled_by(20, i => "resident{i.zero_pad(8)}")
+  for name in residents { crowd.join(name) }
+  for i in 0..=1200 {
+    name = "courier{i.zero_pad(9)}"
+    crowd.elapsed = 50ms * i
+    crowd.join(name)
+    crowd.types(name, longest)
+    crowd.leave(name)
+  }
+
+  for name in residents { crowd.types(name, longest) }
+  outbox = crowd.state.outboxes.collect("ann")
+  expect not outbox.is_last and outbox.text.count(" says: ") == 40 + 2 * 60
+}
+
+test "a visitor who keeps coming back to talk can't silence a player who waits as they're told" {
+  var crowd = Crowd(), replies = List<Text>()
+  for ms in 0..=10_000 by 100 {
+    crowd.elapsed = 1ms * ms
+    for _ in 0..30 {
+      crowd.types("bob", "say hi")
+      crowd.leave("bob")
+    }
+
+    if ms is 0 | 10_000 {
+      _ = crowd.read_text("ann")
+      crowd.types("ann", "say Hush.")
+      replies.push(crowd.read_text("ann"))
+    }
+  }
+
+  expect replies == [
+    "The town is too noisy, so nobody heard that. Wait ten seconds, and try again.\n",
+    "* ann says: Hush.\n",
+  ]
+}
+
+test "however others talk, come and go, at most 12 lines of it follow any warning until its move" (
+  moves: List<(commands.Fold?, u8)>,
+  noises: List<Noise>,
+) {
+  var watch = Watch { crowd: Crowd() }
+  for (fold, pause) in moves.first_items(4) {
+    watch.crowd.types("ann", fold.map(called => "fold {helpers.typed(called)}") else "unfold")
+    for _ in 0..=Int(pause) % 40 {
+      for noise in noises.first_items(4) { watch.make(noise) }
+      watch.crowd.elapsed += 900ms  // No tick comes, so a departure can find a move overdue.
+    }
+  }
+}
+
+test "a fresh server announces 319 comings and goings at once to its first player, and later 256" {
+  started = Clock.monotonic() + 1m - after(0s)  // The machine has been up for a minute.
+  var crowd = Crowd(started)
+  expect crowd.lines_about_visits(300, started) == 319
+  expect crowd.lines_about_visits(300, started + 3m) == 256
+}
+
+test "warnings that overlap each have their own 12 lines" {
+  var crowd = Crowd()
+  crowd.types("ann", "fold H")
+  crowd.elapsed = 28s
+  crowd.types("ann", "fold 5")
+
+  // The creases open at 93s and 95s.
+  for (elapsed, visits, lines) in [(88s, 4, 8), (90s, 20, 4), (93s, 20, 8), (95s, 20, 40)] {
+    expect crowd.lines_about_visits(visits, elapsed) == lines
+  }
+}
+
+test "a tug is a warning only if the crease opens in five seconds" {
+  var crowd = Crowd()
+  crowd.types("ann", "fold H")
+  (tugged_at, lines) = each((14s, 40), (15s, 12))
+  crowd.elapsed = tugged_at
+  crowd.types("ann", "unfold")
+  expect crowd.lines_about_visits(20, tugged_at) == lines
+  expect crowd.lines_about_visits(20, 15s) == if lines == 12 { 0 } else { 12 }
 }
