@@ -18,10 +18,16 @@ pub fn Fold.way_for(self, paper: Sheet, spot: Spot) -> Way {
   if paper.faces_up(spot) == @is_away { :under } else { :over }
 }
 
+// Only a game command is played on the town. The rest are the lobby's to deal with.
 pub type Command =
+  | game(GameCommand)
+  | plan(Target)
+  | say(Text)  // This is the rest of the line, as it was typed.
+  | quit
+
+pub type GameCommand =
   | step(Step)
   | go(Target)
-  | plan(Target)
   | stop
   | fold(Fold)
   | preview(Fold?)  // With none, it shows the fold that has been called.
@@ -34,9 +40,7 @@ pub type Command =
   | stack
   | sheet
   | who
-  | say(Text)  // This is the rest of the line, as it was typed.
   | help(Topic)
-  | quit
 
 // Other players see a name, so it mustn't be able to pass for a message or steer a terminal.
 pub fn parse_name(line: [u8]) -> Text? {
@@ -50,13 +54,21 @@ pub fn parse(line: [u8]) -> Command? {
   text = typed.lower_ascii()
   words = text.words().list()
   match words {
+    ["plan", ..] => :plan(try parse_target(words[1..]))
+    ["say", ..] => :say(typed.trim_start()["say".size..])
+    ["quit"] => :quit
+    else => :game(try parse_game_command(words))
+  }
+}
+
+fn parse_game_command(words: [Str]) -> GameCommand? {
+  match words {
     ["n" | "north"] => :step(:north)
     ["e" | "east"] => :step(:east)
     ["s" | "south"] => :step(:south)
     ["w" | "west"] => :step(:west)
     ["x" | "cross"] => :step(:cross)
     ["go", ..] => :go(try parse_target(words[1..]))
-    ["plan", ..] => :plan(try parse_target(words[1..]))
     ["stop"] => :stop
     ["fold", ..] => :fold(try parse_fold(words[1..]))
     ["try"] => :preview(none)
@@ -71,10 +83,8 @@ pub fn parse(line: [u8]) -> Command? {
     ["stack"] => :stack
     ["sheet" | "map"] => :sheet
     ["who"] => :who
-    ["say", ..] => :say(typed.trim_start()["say".size..])
     ["help" | "?"] => :help(:commands)
     ["help", topic] => :help(try Topic.from_name(topic))
-    ["quit"] => :quit
     else => none
   }
 }
@@ -104,20 +114,20 @@ fn parse_place(word: Str) -> Target? {
 
 expect parse_name(" Ann2 ") == "ann2"
 expect parse_name(each("", "ann lee", "ann:", "\x1b[2J", "seventeenletterss")) is none
-expect parse(" WHO ") == :who
-expect parse(each("n", "north")) == :step(:north)
-expect parse(each("e", "east")) == :step(:east)
-expect parse(each("s", "south")) == :step(:south)
-expect parse(each("w", "west")) == :step(:west)
-expect parse(each("x", "cross")) == :step(:cross)
-expect parse(each("go mill", "go M")) == :go(:address(:mill))
-expect parse("go m1") == :go(:square(Square { column: 12, row: 0 }, none))
-expect parse("go m1 back") == :go(:square(Square { column: 12, row: 0 }, :back))
+expect parse(" WHO ") == :game(:who)
+expect parse(each("n", "north")) == :game(:step(:north))
+expect parse(each("e", "east")) == :game(:step(:east))
+expect parse(each("s", "south")) == :game(:step(:south))
+expect parse(each("w", "west")) == :game(:step(:west))
+expect parse(each("x", "cross")) == :game(:step(:cross))
+expect parse(each("go mill", "go M")) == :game(:go(:address(:mill)))
+expect parse("go m1") == :game(:go(:square(Square { column: 12, row: 0 }, none)))
+expect parse("go m1 back") == :game(:go(:square(Square { column: 12, row: 0 }, :back)))
 expect parse("plan") == :plan(:destination)
 expect parse("plan m1 back") == :plan(:square(Square { column: 12, row: 0 }, :back))
 expect parse(each("plan moon", "plan mill back", "plan m1 back now")) is none
-expect parse("fold 4 away") == :fold(Fold { line: :after_row(3), is_away: true })
-expect parse("take 7") == :pick_up(7)
+expect parse("fold 4 away") == :game(:fold(Fold { line: :after_row(3), is_away: true }))
+expect parse("take 7") == :game(:pick_up(7))
 expect parse(" SAY  Fold H ") == :say("  Fold H ")
 expect parse(each("sayhello", "say:hello", "hello say")) is none
 expect parse(each("take it", "take 99999999999999999999")) is none

@@ -90,17 +90,35 @@ pub fn Lobby.leave(edit self, edit tx: Tx, name: Str, now: MonotonicTime) {
 pub fn Lobby.obey(edit self, edit tx: Tx, name: Str, command: Command, now: MonotonicTime) {
   claim @game.folds.is_up_to_date(now) and @game.folds.paper == (old @game).folds.forecast(now)
   claim creases.springs_no_surprise((old @game).folds, @game.folds, now)
-  claim command is :fold(_) | :unfold or creases.keeps_forecast((old @game).folds, @game.folds, now)
+  claim command is :game(:fold(_) | :unfold)
+    or creases.keeps_forecast((old @game).folds, @game.folds, now)
   claim @game.has_nothing_due() and town.all_move_fairly(old @game, @game, now)
   claim @game.turns.is_up_to_date(@game.folds, now) and town.keeps_turn_time(old @game, @game, now)
-  claim town.respects_queue(old @game, @game, name, command is :pass, now)
+  claim town.respects_queue(old @game, @game, name, command is :game(:pass), now)
   claim town.respects_turn(play.caught_up(old @game, now), @game, name, now)
 
-  messages = @game.edit_value(game => play.obey(edit game, name, command, now))
-  @outboxes.send_all(edit tx, messages)
-  if command is :quit { @outboxes.close(name) }
-  if command is :say(typed) { @say(edit tx, name, typed, now) }
-  if command is :plan(target) { @plan_requests.add(edit tx, name, target) }
+  // Talking, asking for a plan and saying goodbye change the town no more than a tick does.
+  claim command is :game(_) or identical(@game.value, play.caught_up(old @game, now))
+
+  match command {
+    :game(played) => {
+      messages = @game.edit_value(game => play.obey(edit game, name, played, now))
+      @outboxes.send_all(edit tx, messages)
+    }
+    :plan(target) => {
+      @advance(edit tx, now)
+      @plan_requests.add(edit tx, name, target)  // The search is long, so the planner answers.
+    }
+    :say(typed) => {
+      @advance(edit tx, now)
+      @say(edit tx, name, typed, now)
+    }
+    :quit => {
+      @advance(edit tx, now)
+      @outboxes.tell(edit tx, name, "Goodbye.")
+      @outboxes.close(name)
+    }
+  }
 }
 
 pub fn Lobby.advance(edit self, edit tx: Tx, now: MonotonicTime) {

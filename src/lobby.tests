@@ -1,7 +1,10 @@
+import ./commands { GameCommand }
 import ./helpers { after }
 
 type Name = bob | cy
-type Action = leave(Name) | command(Name, Command) | wait(ms: u8)
+
+// Only one Command in four is a game command, so those are drawn by themselves too.
+type Action = leave(Name) | game(Name, GameCommand) | command(Name, Command) | wait(ms: u8)
 
 // A lobby with a clock.
 pub data Crowd { state: Lobby, tx: Tx, elapsed: Duration }
@@ -40,6 +43,7 @@ pub fn Crowd.types(edit self, name: Str, line: Str) {
 fn Crowd.act(edit self, action: Action) {
   match action {
     :leave(who) => if @state.outboxes.has(who.name) { @leave(who.name) }
+    :game(who, command) => @act(:command(who, :game(command)))
     :command(who, command) => {
       @obey(who.name, command)
       _ = @read_text(who.name)

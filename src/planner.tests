@@ -13,6 +13,19 @@ fn Crowd.end_search(edit self, name: Str, question: Question) -> Text {
   @read_text(name)
 }
 
+test "a plan changes nothing and joins no queue, and nobody else hears of it" {
+  var crowd = Crowd()
+  crowd.types("bob", each("fold H", "look"))
+  crowd.types("ann", "take")
+  _ = crowd.read_text("bob")
+  before = copy crowd.state.game
+  crowd.types("ann", "plan")
+  question = crowd.begin_search("ann")
+  expect crowd.end_search("ann", question).starts_with("To the mill: 37 steps now.")
+  expect crowd.state.game.folds == before.folds and crowd.state.game.turns.queue == []
+  expect crowd.read_text("bob") == ""
+}
+
 test "players are given plans in rotation, and each their own in order" {
   var crowd = Crowd(), answers = List<Text>()
   for place in ["f7", "g7", "g8"] { crowd.types("bob", "plan {place}") }

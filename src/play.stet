@@ -1,5 +1,5 @@
 // Plays commands and the passing of time on the town, and says who is to be told what.
-import ./commands { Command, Fold, Target }
+import ./commands { Fold, GameCommand, Target }
 import ./couriers
 import ./creases
 import ./grid { Spot }
@@ -156,7 +156,7 @@ fn deliver(edit game: Town) -> List<Message> {
   messages
 }
 
-pub fn obey(edit game: Town, name: Str, command: Command, now: MonotonicTime) -> List<Message> {
+pub fn obey(edit game: Town, name: Str, command: GameCommand, now: MonotonicTime) -> List<Message> {
   // No command changes how the sheet lies for five seconds, and only two change it at all.
   claim game.folds.is_up_to_date(now) and game.folds.paper == (old game).folds.forecast(now)
   claim creases.springs_no_surprise((old game).folds, game.folds, now)
@@ -192,7 +192,12 @@ pub fn obey(edit game: Town, name: Str, command: Command, now: MonotonicTime) ->
   earlier + answers + advance(edit game, now)
 }
 
-fn carry_out(edit game: Town, name: Str, command: Command, now: MonotonicTime) -> List<Message> {
+fn carry_out(
+  edit game: Town,
+  name: Str,
+  command: GameCommand,
+  now: MonotonicTime,
+) -> List<Message> {
   proved require game.folds.is_up_to_date(now)
   claim creases.springs_no_surprise((old game).folds, game.folds, now)
   claim if command is :fold(_) | :unfold {
@@ -204,7 +209,6 @@ fn carry_out(edit game: Town, name: Str, command: Command, now: MonotonicTime) -
   // A command touches no other courier, and only directions touch the player's own.
   claim town.is_only_courier_changed(old game, game, name) and town.all_stay_put(old game, game)
   claim command is :step(_) | :go(_) | :stop or identical(game.couriers, (old game).couriers)
-  claim if command is :plan(_) | :say(_) { identical(game, old game) }
   claim town.respects_queue(old game, game, name, command is :pass, now)
   claim if (old game).turns.queue.first() is some(first)
       and first != name
@@ -229,7 +233,6 @@ fn carry_out(edit game: Town, name: Str, command: Command, now: MonotonicTime) -
       steps = game.head_for(name, goal)
       "You set out for {words.place(goal)}: {words.distance(steps)}."
     }
-    :plan(_) => return []  // The search is long, so the lobby answers when it's done.
     :stop => {
       game.stop(name)
       "You stop at {words.place(game.spot_of(name))}."
@@ -256,9 +259,7 @@ fn carry_out(edit game: Town, name: Str, command: Command, now: MonotonicTime) -
     :stack => views.stack(game, name)
     :sheet => views.flattened(game, name, now)
     :who => views.ranking(game)
-    :say(_) => return []  // A remark is no part of the game, so the lobby passes it on.
     :help(topic) => help.page(topic)
-    :quit => "Goodbye."
   }
 
   [:reply(name, reply)]

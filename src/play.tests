@@ -27,7 +27,7 @@ fn Session.read_lines(edit self, name: Str) -> List<Text> { replace(edit @unread
 
 // Returns all that the player hasn't read yet.
 fn Session.send(edit self, name: Str, line: Str) -> List<Text> {
-  command = commands.parse(line) else panic("not a command")
+  some(:game(command)) = commands.parse(line) else panic("not a game command")
   messages = obey(edit @game, name, command, after(@elapsed))
   @keep(messages)
   @read_lines(name)
@@ -740,7 +740,9 @@ const your_turn_now = "It's your turn now. Others are waiting, and may fold befo
 
 // Asks for a plan, and returns just its answer, which is found as the lobby finds it.
 fn Session.plan(edit self, name: Str, place: Str = "") -> List<Text> {
-  _ = @send(name, "plan {place}")
+  messages = advance(edit @game, after(@elapsed))
+  @keep(messages)
+  _ = @read_lines(name)
   :plan(target) = commands.parse("plan {place}") else panic("not a place")
   answer = match inquire(@game, name, target, after(@elapsed)) {
     :question(question) => views.plan(@game, name, question.errand.to, plans.advise(question))
