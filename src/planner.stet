@@ -3,9 +3,9 @@
 import cores
 import shared_state { Tx }
 import tasks
+import ./inquiries
 import ./lobby { Lobby, Shared }
 import ./plans { Advice, Question }
-import ./play
 import ./requests
 import ./views
 
@@ -49,7 +49,7 @@ fn question_from(edit state: Lobby, edit tx: Tx, name: Str, now: MonotonicTime) 
   proved require state.game.folds.is_up_to_date(now)
   claim identical(state.game, (old state).game)
 
-  match play.inquire(state.game, name, try state.plan_requests.oldest_from(name), now) {
+  match inquiries.inquire(state.game, name, try state.plan_requests.oldest_from(name), now) {
     :question(question) => question
     :refused(reason) => {
       answer(edit state, edit tx, name, reason)

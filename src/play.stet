@@ -1,15 +1,12 @@
 // Plays commands and the passing of time on the town, and says who is to be told what.
 import ./commands { Fold, GameCommand, Target }
-import ./couriers
 import ./creases
 import ./grid { Spot }
 import ./help
 import ./outboxes { Message }
 import ./outlook { Outlook }
-import ./plans { Errand, Question }
 import ./post
 import ./routes
-import ./streets
 import ./town { Town }
 import ./turns
 import ./views
@@ -169,14 +166,7 @@ pub fn obey(edit game: Town, name: Str, command: GameCommand, now: MonotonicTime
   earlier = advance(edit game, now)  // so that the command never meets a town that's out of date
   prove identical(game, caught_up(old game, now))
   answers = carry_out(edit game, name, command, now) catch refusal {
-    reason: Text = match refusal {
-      couriers.Refusal(why) => words.walking_refusal(why)
-      creases.Refusal(why) => words.folding_refusal(why)
-      post.Refusal(why) => words.parcel_refusal(why)
-      turns.Queued(why) => words.queued(why)
-    }
-
-    [:reply(name, reason)]
+    [:reply(name, words.game_refusal(() => fail refusal))]
   }
 
   // Any turn that had run out is over, so the second advance takes nobody's place away.
@@ -300,41 +290,8 @@ fn try_fold(game: Town, name: Str, fold: Fold, now: MonotonicTime) -> Text {
   heading + views.preview(game, name, folded)
 }
 
-// What comes of asking for a plan: all that its search depends on, or the words of a refusal.
-pub type Inquiry = question(Question) | refused(Text)
-
-pub fn inquire(game: Town, name: Str, target: Target, now: MonotonicTime) -> Inquiry {
-  proved require game.folds.is_up_to_date(now)
-
-  question = question_for(game, name, target, now) catch refusal {
-    return :refused(match refusal {
-      couriers.Refusal(why) => words.walking_refusal(why)
-      post.Refusal(why) => words.parcel_refusal(why)
-    })
-  }
-
-  :question(question)
-}
-
-// It's refused as `go` is, except at the player's own destination, which must be buried if they're
-// standing there with its parcel.
-fn question_for(game: Town, name: Str, target: Target, now: MonotonicTime) -> Question {
-  (from, to) = (game.spot_of(name), spot_for(game, name, target))
-  destination = game.parcel_of(name)?.to
-  delivers_to = if destination?.door() == to { destination } else { none }
-  if not streets.is_street(to) { fail couriers.Refusal.not_a_street }
-  if from == to and delivers_to is none { fail couriers.Refusal.already_there }
-
-  var wanted = List<streets.Address>()
-  for _, parcel in game.mail.parcels {
-    if parcel.whereabouts is :carried(carrier) and carrier != name { wanted.push_unique(parcel.to) }
-  }
-
-  start = Outlook { folds: game.folds, time: now }
-  Question { start, errand: Errand { from, to, delivers_to }, wanted }
-}
-
-fn spot_for(game: Town, name: Str, target: Target) -> Spot {
+// The spot that a player means by the place that they gave to `go` or `plan`.
+pub fn spot_for(game: Town, name: Str, target: Target) -> Spot {
   match target {
     :destination => (game.parcel_of(name) else fail post.Refusal.empty_handed).to.door()
     :address(address) => address.door()

@@ -1,4 +1,6 @@
 import ./helpers { after }
+import ./inquiries
+import ./plans
 import ./streets
 
 // A town with a clock, which keeps what each player has been told.
@@ -744,7 +746,7 @@ fn Session.plan(edit self, name: Str, place: Str = "") -> List<Text> {
   @keep(messages)
   _ = @read_lines(name)
   :plan(target) = commands.parse("plan {place}") else panic("not a place")
-  answer = match inquire(@game, name, target, after(@elapsed)) {
+  answer = match inquiries.inquire(@game, name, target, after(@elapsed)) {
     :question(question) => views.plan(@game, name, question.errand.to, plans.advise(question))
     :refused(reason) => reason
   }

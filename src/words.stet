@@ -35,13 +35,28 @@ pub fn progress(made: Progress, paper: Sheet, spot: Spot) -> Text? {
   }
 }
 
+// Any refusal by the game's rules. One that has been caught is passed as `() => fail refusal`,
+// since no value can be of several types.
+pub fn game_refusal(
+  refuse: fn() -> Text fails couriers.Refusal | creases.Refusal | post.Refusal | Queued,
+) -> Text {
+  refuse() catch reason {
+    match reason {
+      couriers.Refusal(why) => walking_refusal(why)
+      creases.Refusal(why) => folding_refusal(why)
+      post.Refusal(why) => parcel_refusal(why)
+      Queued(why) => queued(why)
+    }
+  }
+}
+
 pub table talking_refusal(refusal: chatter.Refusal) -> Str {
   :too_fast        => "You're talking too fast, so nobody heard that. Wait a second, and try again."
   :town_is_noisy   => "The town is too noisy, so nobody heard that. Wait ten seconds, and try again."
   :sheet_is_moving => "The sheet is about to move, so nobody heard that. Try again once it has."
 }
 
-pub table walking_refusal(refusal: couriers.Refusal) -> Str {
+table walking_refusal(refusal: couriers.Refusal) -> Str {
   :too_many_steps => "You have too many steps waiting. Type stop to drop them."
   :not_a_street   => "There's no street there."
   :already_there  => "You are there already."
@@ -62,7 +77,7 @@ pub fn change(made: Change, paper: Sheet) -> Text {
   }
 }
 
-pub table folding_refusal(refusal: creases.Refusal) -> Str {
+table folding_refusal(refusal: creases.Refusal) -> Str {
   :fold_is_coming   => "A fold has been called already. Wait for it to land."
   :along_the_edge   => "That line lies along the edge of the sheet, so there's nothing to fold."
   :too_slack        => "The last crease is about to open, and won't hold another fold."
@@ -70,7 +85,7 @@ pub table folding_refusal(refusal: creases.Refusal) -> Str {
   :already_relaxing => "The last crease is about to open already."
 }
 
-pub fn queued(refusal: Queued) -> Text {
+fn queued(refusal: Queued) -> Text {
   reason: Text = match refusal.delay {
     :sheet(why) => folding_refusal(why)
     :turn_of(name) => "It's {name}'s turn to fold."
@@ -110,7 +125,7 @@ pub fn burial(destination: Address, is_buried: Bool) -> Text {
   "Your destination, the {destination}, is {if is_buried { "buried" } else { "open again" }}."
 }
 
-pub table parcel_refusal(refusal: post.Refusal) -> Str {
+table parcel_refusal(refusal: post.Refusal) -> Str {
   :hands_full   => "You can carry only one parcel. Deliver it, or type drop."
   :nothing_here => "There's no such parcel here. Type jobs to find one."
   :empty_handed => "You have no parcel. Type jobs to find one."
