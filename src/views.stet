@@ -1,4 +1,5 @@
-// What a player can look at: their own layer, their stack, the flattened sheet, and two lists.
+// What a player can look at: their own layer, their stack, the flattened sheet, a preview of a
+// fold, the answer to a plan, and the lists of jobs and players.
 import ./grid { Line, Side, Spot, Square }
 import ./plans { Advice }
 import ./routes
@@ -204,19 +205,21 @@ pub fn plan(game: Town, viewer: Str, goal: Spot, advice: Advice) -> Text {
     )
   }
 
-  // A kinder way is only shown beside a fastest one that has a fold.
-  if advice.fastest.moves.any(move => move is :fold(_) | :unfold)
-      and game.turns.queue.any(name => name != viewer) {
-    lines.push(
-      if game.turns.player() == viewer {
-        "It's your turn now. Others are waiting, and may fold before you finish."
-      } else {
-        "Others are waiting to fold, so ask again in your turn."
-      }
-    )
-  }
-
+  if queue_caution(game, viewer, advice) is some(caution) { lines.push(caution) }
   lines.join("\n")
+}
+
+// A plan doesn't allow for the queue, so it says if others are waiting and any of its ways has a
+// fold or an unfold. Testing the fastest way is enough, since a kindest one is only given when the
+// fastest has a fold.
+fn queue_caution(game: Town, viewer: Str, advice: Advice) -> Text? {
+  moves_sheet = advice.fastest.moves.any(move => move is :fold(_) | :unfold)
+  if not (moves_sheet and game.turns.queue.any(name => name != viewer)) { return none }
+  if game.turns.player() == viewer {
+    "It's your turn now. Others are waiting, and may fold before you finish."
+  } else {
+    "Others are waiting to fold, so ask again in your turn."
+  }
 }
 
 fn Scene.both_sides(self) -> List<Text> {
