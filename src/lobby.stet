@@ -2,13 +2,12 @@
 import shared_state { SharedState, Tx, Visitor }
 import ./chatter { Rations }
 import ./commands { Command }
-import ./creases
 import ./outboxes { Outboxes }
 import ./play
+import ./promises
 import ./remarks
 import ./requests { Requests }
 import ./town { Town }
-import ./turns
 import ./words
 
 pub shared port Shared = SharedState<Lobby>
@@ -58,11 +57,7 @@ fn Lobby.gossip(edit self, edit tx: Tx, news: Str, now: MonotonicTime) {
 
 // Returns false if the name is taken.
 pub fn Lobby.join(edit self, edit tx: Tx, name: Str, now: MonotonicTime) -> Bool {
-  claim @game.folds.is_up_to_date(now) and @game.folds.paper == (old @game).folds.forecast(now)
-  claim creases.keeps_forecast((old @game).folds, @game.folds, now)
-  claim town.all_move_fairly(old @game, @game, now)
-  claim @game.turns.is_up_to_date(@game.folds, now) and town.keeps_turn_time(old @game, @game, now)
-  claim turns.only_time_passes((old @game).turns, @game.turns, now)
+  claim promises.is_fair_tick(old @game, @game, now)
 
   @advance(edit tx, now)  // so that the newcomer is shown the town as it is
   if @outboxes.has(name) { return false }
@@ -75,9 +70,7 @@ pub fn Lobby.join(edit self, edit tx: Tx, name: Str, now: MonotonicTime) -> Bool
 }
 
 pub fn Lobby.leave(edit self, edit tx: Tx, name: Str, now: MonotonicTime) {
-  claim town.is_only_courier_changed(old @game, @game, name)
-  claim not @game.turns.queue.has(name) and town.respects_queue(old @game, @game, name, true, now)
-  claim town.keeps_turn_time(old @game, @game, now)
+  claim promises.is_fair_departure(old @game, @game, name, now)
 
   messages = @game.edit_value(game => play.leave(edit game, name, now))
   @outboxes.remove(name)
@@ -88,17 +81,10 @@ pub fn Lobby.leave(edit self, edit tx: Tx, name: Str, now: MonotonicTime) {
 }
 
 pub fn Lobby.obey(edit self, edit tx: Tx, name: Str, command: Command, now: MonotonicTime) {
-  claim @game.folds.is_up_to_date(now) and @game.folds.paper == (old @game).folds.forecast(now)
-  claim creases.springs_no_surprise((old @game).folds, @game.folds, now)
-  claim command is :game(:fold(_) | :unfold)
-    or creases.keeps_forecast((old @game).folds, @game.folds, now)
-  claim @game.has_nothing_due() and town.all_move_fairly(old @game, @game, now)
-  claim @game.turns.is_up_to_date(@game.folds, now) and town.keeps_turn_time(old @game, @game, now)
-  claim town.respects_queue(old @game, @game, name, command is :game(:pass), now)
-  claim town.respects_turn(play.caught_up(old @game, now), @game, name, now)
+  claim promises.is_fair_command(old @game, @game, name, command, now)
 
   // Talking, asking for a plan and saying goodbye change the town no more than a tick does.
-  claim command is :game(_) or identical(@game.value, play.caught_up(old @game, now))
+  claim command is :game(_) or identical(@game.value, promises.caught_up(old @game, now))
 
   match command {
     :game(played) => {
@@ -122,11 +108,7 @@ pub fn Lobby.obey(edit self, edit tx: Tx, name: Str, command: Command, now: Mono
 }
 
 pub fn Lobby.advance(edit self, edit tx: Tx, now: MonotonicTime) {
-  claim @game.folds.is_up_to_date(now) and @game.folds.paper == (old @game).folds.forecast(now)
-  claim creases.keeps_forecast((old @game).folds, @game.folds, now)
-  claim @game.has_nothing_due() and town.all_move_fairly(old @game, @game, now)
-  claim @game.turns.is_up_to_date(@game.folds, now) and town.keeps_turn_time(old @game, @game, now)
-  claim turns.only_time_passes((old @game).turns, @game.turns, now)
+  claim promises.is_fair_tick(old @game, @game, now)
 
   messages = @game.edit_value(game => play.advance(edit game, now))
   @outboxes.send_all(edit tx, messages)

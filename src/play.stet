@@ -6,6 +6,7 @@ import ./help
 import ./outboxes { Message }
 import ./outlook { Outlook }
 import ./post
+import ./promises
 import ./routes
 import ./town { Town }
 import ./turns
@@ -14,17 +15,18 @@ import ./words
 
 pub fn join(edit game: Town, name: Str, now: MonotonicTime) -> List<Message> {
   proved require game.folds.is_up_to_date(now)
+
+  // A newcomer disturbs nothing, so an arrival keeps the promises of the tick that comes before it.
   claim game.folds == (old game).folds and town.all_stay_put(old game, game)
   claim game.turns == (old game).turns
+  claim if (old game).has_nothing_due() { game.has_nothing_due() }
 
   game.join(name, now)
   [:reply(name, "Welcome, {name}.\n{views.layer(game, name, now)}\n{help.introduction}")]
 }
 
 pub fn leave(edit game: Town, name: Str, now: MonotonicTime) -> List<Message> {
-  claim game.folds == (old game).folds and town.is_only_courier_changed(old game, game, name)
-  claim not game.turns.queue.has(name) and town.respects_queue(old game, game, name, true, now)
-  claim town.keeps_turn_time(old game, game, now)
+  claim promises.is_fair_departure(old game, game, name, now)
 
   game.leave(name)
   begin_turn(edit game, now)
@@ -32,16 +34,19 @@ pub fn leave(edit game: Town, name: Str, now: MonotonicTime) -> List<Message> {
 
 // Makes everything happen that's due by `now`.
 pub fn advance(edit game: Town, now: MonotonicTime) -> List<Message> {
-  claim game.folds.is_up_to_date(now) and game.folds.paper == (old game).folds.forecast(now)
-  claim creases.keeps_forecast((old game).folds, game.folds, now)
-  claim game.has_nothing_due() and town.all_move_fairly(old game, game, now)
-  claim game.turns.is_up_to_date(game.folds, now) and town.keeps_turn_time(old game, game, now)
-  claim turns.only_time_passes((old game).turns, game.turns, now)
+  claim promises.is_fair_tick(old game, game, now)
+
+  // Nobody keeps the turn: if theirs has run out while a fold could be called, they lose their
+  // place.
   claim every name in game.turns.queue {
     not ((old game).turns.has_run_out(name, now) and (old game).folds.is_ready_for_fold(now))
   }
 
+  // The rest aren't rules, but steps in the proof of `obey`, which advances before and after its
+  // command. Time calls no fold, so a new call must be the command's.
   claim game.folds.call == (old game).folds.call_left_at(now)
+
+  // The second advance leaves the folds, and a turn that's running, as the command left them.
   claim if (old game).folds.is_up_to_date(now) { game.folds == (old game).folds }
   claim if (old game).turns.ends_at is some(ends_at)
       and now < ends_at
@@ -57,13 +62,6 @@ pub fn advance(edit game: Town, now: MonotonicTime) -> List<Message> {
     + move_couriers(edit game, now)
     + deliver(edit game)
     + begin_turn(edit game, now)
-}
-
-// The town that a command meets at `now`, when a turn may just have ended or begun.
-pub spec fn caught_up(game: Town, now: MonotonicTime) -> Town {
-  var later = game
-  _ = advance(edit later, now)
-  later
 }
 
 fn begin_turn(edit game: Town, now: MonotonicTime) -> List<Message> {
@@ -113,7 +111,7 @@ fn move_couriers(edit game: Town, now: MonotonicTime) -> List<Message> {
   proved require game.folds.is_up_to_date(now)  // Nobody crosses by a crease that's due to open.
   proved require game.has_nothing_due()         // Nobody walks away from a delivery.
   claim game.folds == (old game).folds and game.turns == (old game).turns
-  claim town.all_move_fairly(old game, game, now)
+  claim promises.all_move_fairly(old game, game, now)
 
   var messages = List<Message>()
   for name in game.couriers.keys() {
@@ -154,17 +152,10 @@ fn deliver(edit game: Town) -> List<Message> {
 }
 
 pub fn obey(edit game: Town, name: Str, command: GameCommand, now: MonotonicTime) -> List<Message> {
-  // No command changes how the sheet lies for five seconds, and only two change it at all.
-  claim game.folds.is_up_to_date(now) and game.folds.paper == (old game).folds.forecast(now)
-  claim creases.springs_no_surprise((old game).folds, game.folds, now)
-  claim command is :fold(_) | :unfold or creases.keeps_forecast((old game).folds, game.folds, now)
-  claim game.has_nothing_due() and town.all_move_fairly(old game, game, now)
-  claim game.turns.is_up_to_date(game.folds, now) and town.keeps_turn_time(old game, game, now)
-  claim town.respects_queue(old game, game, name, command is :pass, now)
-  claim town.respects_turn(caught_up(old game, now), game, name, now)
+  claim promises.is_fair_command(old game, game, name, :game(command), now)
 
   earlier = advance(edit game, now)  // so that the command never meets a town that's out of date
-  prove identical(game, caught_up(old game, now))
+  prove identical(game, promises.caught_up(old game, now))
   answers = carry_out(edit game, name, command, now) catch refusal {
     [:reply(name, words.game_refusal(() => fail refusal))]
   }
@@ -174,9 +165,9 @@ pub fn obey(edit game: Town, name: Str, command: GameCommand, now: MonotonicTime
     every waiting in game.turns.queue { not game.turns.has_run_out(waiting, now) }
   }
 
-  prove town.respects_queue(old game, game, name, command is :pass, now)
-  prove town.keeps_turn_time(old game, game, now)
-  prove town.respects_turn(caught_up(old game, now), game, name, now)
+  prove promises.respects_queue(old game, game, name, command is :pass, now)
+  prove promises.keeps_turn_time(old game, game, now)
+  prove promises.respects_turn(promises.caught_up(old game, now), game, name, now)
 
   // A rested courier's step is taken at once, and the next turn to fold begins at once.
   earlier + answers + advance(edit game, now)
@@ -189,6 +180,8 @@ fn carry_out(
   now: MonotonicTime,
 ) -> List<Message> {
   proved require game.folds.is_up_to_date(now)
+
+  // Only a fold or an unfold reaches the folds. Each gives its warning, and moves nothing.
   claim creases.springs_no_surprise((old game).folds, game.folds, now)
   claim if command is :fold(_) | :unfold {
     town.is_undisturbed(old game, game)
@@ -199,15 +192,23 @@ fn carry_out(
   // A command touches no other courier, and only directions touch the player's own.
   claim town.is_only_courier_changed(old game, game, name) and town.all_stay_put(old game, game)
   claim command is :step(_) | :go(_) | :stop or identical(game.couriers, (old game).couriers)
-  claim town.respects_queue(old game, game, name, command is :pass, now)
+
+  // Nobody jumps the queue.
+  claim promises.respects_queue(old game, game, name, command is :pass, now)
+
+  // The rest aren't rules, but steps in the proof of `obey`. For `respects_turn`, another player's
+  // turn is left alone.
   claim if (old game).turns.queue.first() is some(first)
       and first != name
       and (old game).folds.is_ready_for_fold(now) {
     game.folds == (old game).folds and game.turns.queue.first() == first
   }
 
+  // For `respects_queue`, a fold that's called is a new one, and the next advance won't land it.
   claim game.folds.call == (old game).folds.call
     or ((old game).folds.call is none and game.folds.call?.lands_at == now + 5s)
+
+  // For `keeps_turn_time`, a turn's time changes only if its player leaves the queue.
   claim game.turns.ends_at == (old game).turns.ends_at
     or (game.turns.ends_at is none
       and (old game).turns.queue.first() == name

@@ -91,6 +91,7 @@ pub fn Town.spot_of(self, name: Str) -> Spot { @couriers[name].spot }
 pub fn Town.join(edit self, name: Str, now: MonotonicTime) {
   require not @couriers.has(name)
   claim @couriers.get(name)?.coins == 0
+  claim every number: Int { @is_due(number) == (old self).is_due(number) }
 
   start = Address.all.min_by(
     address => (
@@ -252,58 +253,6 @@ pub spec fn is_undisturbed(before: Town, after: Town) -> Bool {
 pub spec fn all_stay_put(before: Town, after: Town) -> Bool {
   every name, was in before.couriers {
     after.couriers.get(name) is some(courier) and couriers.stays_put(was, courier)
-  }
-}
-
-// Everyone is still in town, and has taken at most one fair step on the sheet as it lies afterward.
-// A second can't be waited out at the very end of the clock's range, so that's left out.
-pub spec fn all_move_fairly(before: Town, after: Town, now: MonotonicTime) -> Bool {
-  now == MonotonicTime.distant_future() or every name, was in before.couriers {
-    after.couriers.get(name) is some(courier)
-      and couriers.moves_fairly(was, courier, after.folds.paper, now)
-  }
-}
-
-// Nobody has got ahead of anyone who was in the queue, and no fold has been called by a player who
-// wasn't ahead of them. That leaves out a player whose turn has run out, and one who has just
-// called a fold or given up their place, and the very end of the clock's range.
-pub spec fn respects_queue(
-  before: Town,
-  after: Town,
-  name: Str,
-  gives_up: Bool,
-  now: MonotonicTime,
-) -> Bool {
-  has_called = after.folds.call is not none and after.folds.call != before.folds.call
-  now == MonotonicTime.distant_future() or every waiting in before.turns.queue {
-    before.turns.has_run_out(waiting, now)
-      or (waiting == name and (gives_up or has_called))
-      or (turns.keeps_place(before.turns, after.turns, waiting)
-        and if has_called { before.turns.is_ahead(name, waiting) })
-  }
-}
-
-// A turn that's running ends when it was going to, so long as a fold could be called and its player
-// is in the queue.
-pub spec fn keeps_turn_time(before: Town, after: Town, now: MonotonicTime) -> Bool {
-  ends_at = before.turns.ends_at else return true
-  if now < ends_at
-      and before.folds.is_ready_for_fold(now)
-      and after.folds.is_ready_for_fold(now)
-      and after.turns.queue.has(before.turns.queue[0]) {
-    after.turns.ends_at == ends_at
-  }
-}
-
-// If it's another player's turn, that goes on as it was, and the sheet will lie as it was going to.
-// The very end of the clock's range is left out.
-pub spec fn respects_turn(before: Town, after: Town, name: Str, now: MonotonicTime) -> Bool {
-  if before.turns.player() is some(player)
-      and player != name
-      and now != MonotonicTime.distant_future() {
-    after.turns.player() == player
-      and after.turns.ends_at == before.turns.ends_at
-      and creases.keeps_forecast(before.folds, after.folds, now)
   }
 }
 
