@@ -1,47 +1,8 @@
-import ./helpers { after }
+import ./helpers
 import ./inquiries
 import ./plans
+import ./sessions { Session, session_of }
 import ./streets
-
-// A town with a clock, which keeps what each player has been told.
-type Session { game: Town, elapsed: Duration = 0s, unread: Map<Text, List<Text>> = Map() }
-
-fn session_of(names: [Str]) -> Session {
-  var session = Session { game: town.new(1) }
-  for name in names {
-    _ = join(edit session.game, name, after(0s))
-    session.unread[name] = []
-  }
-
-  session
-}
-
-fn Session.keep(edit self, messages: [Message]) {
-  for message in messages {
-    match message {
-      :reply(name, text) => for line in text.lines() { @unread[name].push(line) }
-      :news(text) => for name in @unread.keys() { @unread[name].push("* {text}") }
-    }
-  }
-}
-
-fn Session.read_lines(edit self, name: Str) -> List<Text> { replace(edit @unread[name], []) }
-
-// Returns all that the player hasn't read yet.
-fn Session.send(edit self, name: Str, line: Str) -> List<Text> {
-  some(:game(command)) = commands.parse(line) else panic("not a game command")
-  messages = obey(edit @game, name, command, after(@elapsed))
-  @keep(messages)
-  @read_lines(name)
-}
-
-fn Session.wait(edit self, seconds: Int) {
-  for _ in 0..seconds {
-    @elapsed += 1s
-    messages = advance(edit @game, after(@elapsed))
-    @keep(messages)
-  }
-}
 
 test "newcomers take turns on the two sides, each at a door of their own" {
   var session = session_of(["ann", "bob", "cy"])
@@ -324,7 +285,7 @@ test "whatever has been called, try shows what the player gets by calling that f
   name = each("ann", "bob")
   for called in earlier.first_items(4) {
     session.wait(5)
-    _ = obey(edit session.game, "bob", :fold(called), after(session.elapsed))
+    _ = session.send("bob", "fold {helpers.typed(called)}")
   }
 
   if not is_last_waiting { session.wait(5) }
@@ -395,7 +356,7 @@ test "at any time, try shows what the player gets by calling that fold as soon a
 ) {
   var session = session_of(["ann", "bob"])
   for (called, seconds, unfolds) in earlier.first_items(4) {
-    _ = obey(edit session.game, "ann", :fold(called), after(session.elapsed))
+    _ = session.send("ann", "fold {helpers.typed(called)}")
     session.wait(Int(seconds) % 80)
     if unfolds { _ = session.send("ann", "unfold") }
   }
@@ -403,7 +364,7 @@ test "at any time, try shows what the player gets by calling that fold as soon a
   _ = session.read_lines("ann")
   typed = "{fold.line}{if fold.is_away { " away" } else { "" }}"
   preview = session.send("ann", "try {typed}")
-  while not session.game.folds.is_ready_for_fold(after(session.elapsed)) { session.wait(1) }
+  while not session.game.folds.is_ready_for_fold(session.now()) { session.wait(1) }
   _ = session.read_lines("ann")
   answer = session.send("ann", "fold {typed}")
   if not answer[0].contains("calls a fold") {
@@ -491,10 +452,9 @@ fn Umpire.watch(edit self, move: Move) {
       @strike_off(who.name)
     }
     :come_back(who) => {
-      messages = leave(edit @session.game, who.name, after(@session.elapsed))
-      @session.keep(messages)
+      @session.leave(who.name)
       @strike_off(who.name)
-      _ = join(edit @session.game, who.name, after(@session.elapsed))
+      _ = @session.join(who.name)
     }
     :wait(seconds) => for _ in 0..Int(seconds) % 16 {
       @session.wait(1)
@@ -742,11 +702,10 @@ const your_turn_now = "It's your turn now. Others are waiting, and may fold befo
 
 // Asks for a plan, and returns just its answer, which is found as the lobby finds it.
 fn Session.plan(edit self, name: Str, place: Str = "") -> List<Text> {
-  messages = advance(edit @game, after(@elapsed))
-  @keep(messages)
+  @tick(0s)
   _ = @read_lines(name)
   :plan(target) = commands.parse("plan {place}") else panic("not a place")
-  answer = match inquiries.inquire(@game, name, target, after(@elapsed)) {
+  answer = match inquiries.inquire(@game, name, target, @now()) {
     :question(question) => views.plan(@game, name, question.errand.to, plans.advise(question))
     :refused(reason) => reason
   }
@@ -927,28 +886,13 @@ test "the help says to ask again when a plan goes wrong" {
 
 test "the welcome, the help and a go that finds no way all point to plan" {
   var session = session_of([])
-  session.unread["ann"] = []
-  welcome = join(edit session.game, "ann", after(0s))
-  session.keep(welcome)
-  expect session.read_lines("ann").last()?.contains("plan") == true
+  expect session.join("ann").last()?.contains("plan") == true
   for line in ["help", "help plans", "help sides", "go forge"] {
     expect session.send("ann", line).join(" ").contains("plan")
   }
 }
 
-// Lets time pass in ticks, as the server does, until the sheet has moved.
-fn Session.wait_for_sheet(edit self) {
-  before = copy @game.folds.paper
-  while @game.folds.paper == before { @tick() }
-}
-
-fn Session.tick(edit self) {
-  @elapsed += 100ms
-  messages = advance(edit @game, after(@elapsed))
-  @keep(messages)
-}
-
-// Ann does just what a line of her plan says.
+// Ann does just what a line of her plan says, while time passes in ticks as it does on the server.
 fn Session.follow(edit self, line: Str, place: Str, goal: Spot) {
   words = line.words().list()
   deadline = @elapsed + 1s * (words[1].to_int() else panic("the line gives no time"))
@@ -958,11 +902,12 @@ fn Session.follow(edit self, line: Str, place: Str, goal: Spot) {
       expect @send("ann", "go {place}")[0].ends_with(": {move[4..move.size - 1]}.")
     } else {
       if move != "wait" { expect @send("ann", move)[0].starts_with("* ann ") }
-      @wait_for_sheet()
+      before = copy @game.folds.paper
+      while @game.folds.paper == before { @tick(100ms) }
     }
   }
 
-  while @elapsed < deadline { @tick() }
+  while @elapsed < deadline { @tick(100ms) }
   expect @game.spot_of("ann") == goal
 }
 
@@ -974,7 +919,7 @@ test "a player who follows a plan is refused nothing, and arrives and delivers i
   var session = session_of(["ann", "bob", "cy", "di"])
   for name in ["ann", "bob", "cy", "di"] { _ = session.send(name, "take") }
   for (called, half_seconds, unfolds) in earlier.first_items(5) {
-    _ = obey(edit session.game, "bob", :fold(called), after(session.elapsed))
+    _ = session.send("bob", "fold {helpers.typed(called)}")
     session.elapsed += 500ms * Int(half_seconds)
     if unfolds { _ = session.send("bob", "unfold") }
     _ = session.send("bob", "pass")
