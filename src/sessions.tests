@@ -5,6 +5,8 @@ import ./outboxes { Message }
 import ./play
 import ./town { Town }
 
+pub const your_turn = "It's your turn to fold, for 10 seconds."
+
 // A town with a clock, which keeps what each player has been told.
 pub data Session { game: Town, elapsed: Duration = 0s, unread: Map<Text, List<Text>> = Map() }
 
@@ -27,6 +29,11 @@ fn Session.keep(edit self, messages: [Message]) {
 }
 
 pub fn Session.read_lines(edit self, name: Str) -> List<Text> { replace(edit @unread[name], []) }
+
+// What the player has been told about their own turn since they last read.
+pub fn Session.turn_news(edit self, name: Str) -> List<Text> {
+  @read_lines(name).filter(line => line.contains("our turn"))
+}
 
 // Returns the player's welcome.
 pub fn Session.join(edit self, name: Str) -> List<Text> {
