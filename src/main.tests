@@ -5,6 +5,11 @@ import server/scenarios { checkpoint, close, send_sigterm, wait, write_bytes }
 with scenarios
 
 const greeting = "THE FOLDED TOWN\nWhat is your name, courier?\n"
+const about_to_move = "The sheet is about to move, so nobody heard that. Try again once it has.\n"
+const line_ignored = "That line is too long, so it was ignored. The limit is 256 bytes.\n"
+
+const couple: List<Text> = ["ann", "bob"]
+const trio: List<Text> = ["ann", "bob", "eve"]
 
 fn with_server(scenario: fn()) {
   scenarios.run(main, settings: ["--listen", "127.0.0.1:8090", "--seed", "1"], scenario)
@@ -23,6 +28,26 @@ fn receive(connection: Str) -> Text { write(connection, "") }
 fn join(names: [Str]) {
   for name in names { expect send(name, name).contains("Welcome, {name}.") }
   for name in names { _ = receive(name) }
+}
+
+// The players hear nothing until `time`, and have all heard `news` a tenth of a second after it.
+fn expect_news_at(time: MonotonicTime, names: [Str], news: Str) {
+  wait(time - 10ms - Clock.monotonic())
+  for name in names { expect write_bytes(name, "", 1ms).bytes() == "" }
+  wait(time + 100ms - Clock.monotonic())
+  for name in names {
+    expect write_bytes(name, "", 1ms).bytes().starts_with("* {news}")
+  }
+}
+
+// The speaker types `line`, and each of the players, the speaker too, gets just these rows from
+// them.
+fn expect_heard(players: [Text], speaker: Str, line: Str, rows: [Str]) {
+  heard = rows.map(row => "* {speaker} says: {row}\n").join("")
+  expect send(speaker, line) == heard
+  for name in players {
+    if name != speaker { expect receive(name) == heard }
+  }
 }
 
 test "a player is asked for a name until they give one that's plain and free" {
@@ -84,16 +109,6 @@ test "a courier whose way goes with a crease is told so, and stays on their own 
     expect later?.starts_with("The sheet has moved, and your way is gone. You stop at") == true
     expect send("bob", "who").lines()[1].ends_with(" back")
   })
-}
-
-// The players hear nothing until `time`, and have all heard `news` a tenth of a second after it.
-fn expect_news_at(time: MonotonicTime, names: [Str], news: Str) {
-  wait(time - 10ms - Clock.monotonic())
-  for name in names { expect write_bytes(name, "", 1ms).bytes() == "" }
-  wait(time + 100ms - Clock.monotonic())
-  for name in names {
-    expect write_bytes(name, "", 1ms).bytes().starts_with("* {news}")
-  }
 }
 
 test "players who say nothing hear each warning, and the sheet moves five seconds after it" {
@@ -246,23 +261,13 @@ test "players who ask for plans at once each get their own" {
   })
 }
 
-// The speaker types `line`, and ann and bob each get `remark` and nothing else.
-fn expect_both_hear(speaker: Str, line: Str, remark: Str) {
-  expect send(speaker, line) == "* {speaker} says: {remark}\n"
-  expect receive(if speaker == "ann" { "bob" } else { "ann" }) == "* {speaker} says: {remark}\n"
-}
-
 test "a remark is heard once on both sides of the paper, as it was typed but for its ends" {
   with_server(() => {
     join(["ann", "bob"])
-    expect_both_hear("ann", "say Mind if I bury the inn?", "Mind if I bury the inn?")
-    expect_both_hear("bob", "SAY No, go ahead.", "No, go ahead.")
-    expect_both_hear("ann", "say   Café at H|I,  5 o'clock  ", "Café at H|I,  5 o'clock")
-    expect_both_hear(
-      "ann",
-      "say {"é".repeat(126)}\r",
-      "{"é".repeat(68)}\n* ann says: {"é".repeat(58)}",
-    )
+    expect_heard(couple, "ann", "say Mind if I bury the inn?", ["Mind if I bury the inn?"])
+    expect_heard(couple, "bob", "SAY No, go ahead.", ["No, go ahead."])
+    expect_heard(couple, "ann", "say   Café at H|I,  5 o'clock  ", ["Café at H|I,  5 o'clock"])
+    expect_heard(couple, "ann", "say {"é".repeat(126)}\r", ["é".repeat(68), "é".repeat(58)])
     expect send("ann", "say {"x".repeat(253)}") == line_ignored
     expect receive("bob") == ""
   })
@@ -280,39 +285,30 @@ test "with nothing to say, only the speaker is told" {
 test "a remark is never read as a command, and can't pass for a line of news" {
   with_server(() => {
     join(["ann", "bob"])
-    expect_both_hear("ann", "say fold H", "fold H")
-    expect_both_hear("ann", "say quit", "quit")
-    expect_both_hear("ann", "say \x1b[2J\r* The sheet folds.", "[2J * The sheet folds.")
+    expect_heard(couple, "ann", "say fold H", ["fold H"])
+    expect_heard(couple, "ann", "say quit", ["quit"])
+    expect_heard(couple, "ann", "say \x1b[2J\r* The sheet folds.", ["[2J * The sheet folds."])
     expect send("ann", "try") == "No fold has been called. Name a line, as in try H.\n"
   })
-}
-
-// The speaker types `say` and `typed`, and all three players get just these lines from them.
-fn expect_all_hear(speaker: Str, typed: Str, lines: [Str]) {
-  heard = lines.map(line => "* {speaker} says: {line}\n").join("")
-  expect send(speaker, "say {typed}") == heard
-  for name in ["ann", "bob", "eve"] {
-    if name != speaker { expect receive(name) == heard }
-  }
 }
 
 test "padding can't put a part of a remark on a row of its own" {
   with_server(() => {
     join(["ann", "bob", "eve"])
     forgery = "* bob calls a fold along H|I."
-    expect_all_hear("eve", "hi{" ".repeat(66)}{forgery}", ["hi", forgery])
-    expect_all_hear("eve", "hi{".".repeat(66)}{forgery}", ["hi{".".repeat(66)}", forgery])
-    expect_all_hear("eve", "hi{"\t".repeat(9)}{forgery}", ["hi{" ".repeat(9)}{forgery}"])
-    expect_all_hear("eve", "a\t\tb", ["a  b"])
+    expect_heard(trio, "eve", "say hi{" ".repeat(66)}{forgery}", ["hi", forgery])
+    expect_heard(trio, "eve", "say hi{".".repeat(66)}{forgery}", ["hi{".".repeat(66)}", forgery])
+    expect_heard(trio, "eve", "say hi{"\t".repeat(9)}{forgery}", ["hi{" ".repeat(9)}{forgery}"])
+    expect_heard(trio, "eve", "say a\t\tb", ["a  b"])
   })
 }
 
 test "a line of a remark can fill 80 columns, and a wide character takes two" {
   with_server(() => {
     join(["ann", "bob", "eve"])
-    expect_all_hear("ann", "x".repeat(68), ["x".repeat(68)])
-    expect_all_hear("ann", "x".repeat(69), ["x".repeat(68), "x"])
-    expect_all_hear("bob", "町".repeat(35), ["町".repeat(34), "町"])
+    expect_heard(trio, "ann", "say {"x".repeat(68)}", ["x".repeat(68)])
+    expect_heard(trio, "ann", "say {"x".repeat(69)}", ["x".repeat(68), "x"])
+    expect_heard(trio, "bob", "say {"町".repeat(35)}", ["町".repeat(34), "町"])
   })
 }
 
@@ -320,7 +316,7 @@ test "a newcomer hears only what's said after they've given their name" {
   with_server(() => {
     join(["ann", "bob"])
     expect receive("cy") == greeting
-    expect_both_hear("ann", "say first", "first")
+    expect_heard(couple, "ann", "say first", ["first"])
     welcome = send("cy", "cy")
     expect welcome.starts_with("Welcome, cy.") and not welcome.contains("first")
     _ = send("ann", "say second")
@@ -334,7 +330,7 @@ test "talking doesn't stop a walk" {
     set_out = Clock.monotonic()
     _ = send("ann", "go chapel")
     wait(set_out + 3s - Clock.monotonic())
-    expect_both_hear("ann", "say On my way", "On my way")
+    expect_heard(couple, "ann", "say On my way", ["On my way"])
     wait(set_out + 12s - 10ms - Clock.monotonic())
     expect write_bytes("ann", "", 1ms).bytes()
       == "You arrive at G3 on the front, outside the chapel.\n"
@@ -349,7 +345,7 @@ test "talking needs no turn, and neither uses one nor joins the queue" {
     wait(5s)
     expect receive("bob").ends_with("It's your turn to fold, for 10 seconds.\n")
     _ = receive("ann")
-    for name in ["ann", "bob"] { expect_both_hear(name, "say hello", "hello") }
+    for name in ["ann", "bob"] { expect_heard(couple, name, "say hello", ["hello"]) }
     expect send("ann", "fold 3") == "It's bob's turn to fold. You are number 2 in the queue.\n"
     expect send("bob", "fold 5") == "* bob calls a fold along 5|6. It lands in 5 seconds.\n"
   })
@@ -398,13 +394,11 @@ test "a player who talks too fast is the only one told, and others are still hea
     expect write("ann", "say hi\n".repeat(11))
       == heard + "You're talking too fast, so nobody heard that. Wait a second, and try again.\n"
     expect receive("bob") == heard
-    expect_both_hear("bob", "say Hush.", "Hush.")
+    expect_heard(couple, "bob", "say Hush.", ["Hush."])
     wait(1s)
-    expect_both_hear("ann", "say Sorry.", "Sorry.")
+    expect_heard(couple, "ann", "say Sorry.", ["Sorry."])
   })
 }
-
-const about_to_move = "The sheet is about to move, so nobody heard that. Try again once it has.\n"
 
 test "remarks can't push a warning off the screen" {
   with_server(() => {
@@ -419,7 +413,7 @@ test "remarks can't push a warning off the screen" {
     for name in ["bob", "eve"] { expect receive(name) == "" }
     wait(5s)
     for name in ["ann", "bob", "eve"] { expect receive(name).starts_with("* The sheet folds") }
-    expect_all_hear("ann", "hello", ["hello"])
+    expect_heard(trio, "ann", "say hello", ["hello"])
   })
 }
 
@@ -550,8 +544,6 @@ test "a line can have 256 bytes, and a player's is ignored up to 4,096" {
   })
 }
 
-const line_ignored = "That line is too long, so it was ignored. The limit is 256 bytes.\n"
-
 test "a remark that's too long costs its speaker no coins" {
   with_server(() => {
     join(["ann", "bob", "eve"])
@@ -562,7 +554,7 @@ test "a remark that's too long costs its speaker no coins" {
     expect send("ann", "say {"ж".repeat(127)}") == line_ignored
     for name in ["bob", "eve"] { expect receive(name) == "" }
     expect send("ann", "who").starts_with("ann: 37 coins,")
-    expect_all_hear("ann", "ж".repeat(126), ["ж".repeat(68), "ж".repeat(58)])
+    expect_heard(trio, "ann", "say {"ж".repeat(126)}", ["ж".repeat(68), "ж".repeat(58)])
 
     reply = write_bytes("ann", "{"x".repeat(5000)}\n", 1s)
     expect reply.bytes() == "That line is too long. Goodbye.\n" and reply.is_closed()
