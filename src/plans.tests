@@ -80,8 +80,8 @@ test "a door that was buried before a way's folds isn't held against it" {
   expect advice.fastest.buried.has(:mill) and advice.harmed == []
 }
 
-// A slow model of the rules for plans in NOTES.md, which keeps its own times and tries every way
-// there is.
+// A slow model of the rules for plans in README.md and NOTES.md, which keeps its own times and
+// tries every way there is.
 data Layer { made: Duration, opens: Duration, before: Frozen<Sheet> }
 
 data Model {
